@@ -60,6 +60,10 @@ pub fn Extent.including(self, place: Place) -> Extent {
   }
 }
 
+pub fn Extent.longest_side(self) -> Int {
+  max(@high.x - @low.x, max(@high.y - @low.y, @high.z - @low.z))
+}
+
 // Whether all the places in the box are close to each other.
 pub fn Extent.is_tight(self, reach: Reach) -> Bool {
   claim if result {
