@@ -1,0 +1,109 @@
+// Finds the groups of places that are linked by close pairs. It knows nothing of tiles, so a tile's
+// edge can't keep a pair apart.
+import graph { UnionFind }
+import ./space { Place, Reach, are_close }
+import ./tree { Entry, Node }
+
+// Returns, for each place, the index of the first place in its group.
+pub fn find_groups(places: [Place], reach: Reach) -> List<Size> {
+  claim result.size == places.size
+  claim every i in 0..places.size {
+    every j in 0..places.size {
+      if are_close(places[i], places[j], reach) { result[i] == result[j] }
+    }
+  }
+
+  claim every i, first in result { first <= i and result[first] == first }
+
+  if places.is_empty() { return [] }
+
+  var entries = List.filled_by(places.size, index => Entry { index, place: places[index] })
+  root = tree.arrange(edit entries)
+  var groups = UnionFind.new()
+  link_within(edit groups, root, entries, reach)
+  groups.labels(places.size)
+}
+
+spec fn are_together(groups: UnionFind, a: Int, b: Int) -> Bool {
+  groups.smallest_in_set(a) == groups.smallest_in_set(b)
+}
+
+// Whether each close pair that has one entry in each list is in one group.
+spec fn are_linked(groups: UnionFind, these: [Entry], those: [Entry], reach: Int) -> Bool {
+  every a in these {
+    every b in those {
+      if are_close(a.place, b.place, reach) { are_together(groups, a.index, b.index) }
+    }
+  }
+}
+
+spec fn keeps_links(earlier: UnionFind, later: UnionFind) -> Bool {
+  every a: Size {
+    every b: Size {
+      if are_together(earlier, a, b) { are_together(later, a, b) }
+    }
+  }
+}
+
+fn link_within(edit groups: UnionFind, node: Node, entries: [Entry], reach: Reach) {
+  proved require node.describes(entries)
+  claim keeps_links(old groups, groups)
+  claim are_linked(groups, entries, entries, reach)
+
+  halves = node.halves else return link_each_pair(edit groups, entries, entries, reach)
+  (first, second) = (entries[..halves.middle], entries[halves.middle..])
+  link_within(edit groups, halves.first, first, reach)
+  link_within(edit groups, halves.second, second, reach)
+  link_across(edit groups, halves.first, first, halves.second, second, reach)
+}
+
+fn link_across(
+  edit groups: UnionFind,
+  this: Node,
+  these: [Entry],
+  that: Node,
+  those: [Entry],
+  reach: Reach,
+) {
+  proved require this.describes(these) and that.describes(those)
+  proved require are_linked(groups, these, these, reach) and are_linked(groups, those, those, reach)
+  claim keeps_links(old groups, groups)
+  claim are_linked(groups, these, those, reach)
+
+  if this.extent.is_far_from(that.extent, reach) { return }
+
+  // A tight box is already one group, so one link joins two of them. Without this, a crowded
+  // cluster would take time for each of its pairs.
+  if this.extent.is_tight(reach)
+      and that.extent.is_tight(reach)
+      and groups.find(these[0].index) == groups.find(those[0].index) {
+    return
+  }
+
+  is_this_larger = this.extent.longest_side() >= that.extent.longest_side()
+  if this.halves is some(halves) and (is_this_larger or that.halves is none) {
+    link_across(edit groups, halves.first, these[..halves.middle], that, those, reach)
+    link_across(edit groups, halves.second, these[halves.middle..], that, those, reach)
+  } else if that.halves is some(halves) {
+    link_across(edit groups, this, these, halves.first, those[..halves.middle], reach)
+    link_across(edit groups, this, these, halves.second, those[halves.middle..], reach)
+  } else {
+    link_each_pair(edit groups, these, those, reach)
+  }
+}
+
+fn link_each_pair(edit groups: UnionFind, these: [Entry], those: [Entry], reach: Reach) {
+  claim keeps_links(old groups, groups)
+  claim are_linked(groups, these, those, reach)
+
+  for i, a in these {
+    invariant keeps_links(old groups, groups) and are_linked(groups, these[..i], those, reach)
+
+    for j, b in those {
+      invariant keeps_links(old groups, groups) and are_linked(groups, these[..i], those, reach)
+      invariant are_linked(groups, [a], those[..j], reach)
+
+      if a.place.is_close_to(b.place, reach) { _ = groups.union(a.index, b.index) }
+    }
+  }
+}

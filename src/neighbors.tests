@@ -1,0 +1,44 @@
+import random
+
+// Spreads each group's first index along its close pairs, until nothing changes.
+fn plain_groups(places: [Place], reach: Int) -> List<Size> {
+  var groups: List<Size> = List.filled_by(places.size, i => i), has_changed = true
+  while has_changed {
+    has_changed = false
+    for i, a in places {
+      for j, b in places {
+        squared = (a.x - b.x).pow(2) + (a.y - b.y).pow(2) + (a.z - b.z).pow(2)
+        if squared <= reach * reach and groups[j] < groups[i] {
+          groups[i] = groups[j]
+          has_changed = true
+        }
+      }
+    }
+  }
+
+  groups
+}
+
+fn on_a_line(xs: [Int]) -> List<Place> { xs.map(x => Place { x, y: 0, z: 0 }) }
+
+test "a chain is one group, and a gap ends it" {
+  expect find_groups(on_a_line([0, 31, 20, 10, 41, 99]), 10) == [0, 1, 0, 0, 1, 5]
+  expect find_groups([], 10).is_empty()
+}
+
+test "the groups are those that trying every pair finds" (seed: u64, count: u8) {
+  var rng = random.new(seed)
+  (width, reach) = (rng.between(1, 40), rng.below(12))
+  places = List.filled_by(count, _ => Place {
+    x: rng.between(-width, width),
+    y: rng.between(-width, width),
+    z: rng.between(-2, 2),
+  })
+
+  expect find_groups(places, reach) == plain_groups(places, reach)
+}
+
+test "two crowds that are just out of reach stay apart, without trying every pair" {
+  places = List.filled_by(40_000, i => Place { x: i % 2 * 101, y: 0, z: 0 })
+  expect find_groups(places, 100) == List.filled_by(40_000, i => Size(i % 2))
+}
