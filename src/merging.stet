@@ -1,0 +1,113 @@
+// Merges the stars that the projector can't separate into points.
+import ./neighbors
+import ./sky { Position }
+import ./space { Place, Reach, are_close }
+
+// An amount of light, on a linear scale, so that amounts can be added.
+pub type Brightness = Int where it >= 0
+
+// A star on the show's date. It's pinned if a label or a line uses it.
+pub data Star { position: Position, brightness: Brightness, is_pinned: Bool = false }
+
+// One or more stars, drawn as one. It stands on its brightest star. A center of light could land
+// close to another point, which would then have to merge too.
+pub data Point {
+  id: Size,
+  brightest_star: Size,
+  position: Position,
+  brightness: Brightness,
+  is_pinned: Bool,
+}
+
+// `point_of` has the id of each star's point, which is an index in `points`.
+pub data Merged { points: List<Point>, point_of: List<Size> }
+
+// The brightness of all the stars together has to fit in an Int.
+pub fn merge(stars: [Star], reach: Reach) -> Merged {
+  claim result.point_of.size == stars.size
+  claim are_members(stars, result.points, result.point_of)
+  claim have_their_light(stars, result.points, result.point_of)
+  claim result.points.sum(point => point.brightness) == stars.sum(star => star.brightness)
+  claim close_pairs_merge(stars, result.point_of, reach)
+
+  groups = neighbors.find_groups(stars.map(star => Place.of(star.position)), reach)
+  var points = List<Point>(), point_of = List<Size>()
+  for index, star in stars {
+    invariant point_of.size == index
+    invariant are_members(stars, points, point_of)
+    invariant have_their_light(stars, points, point_of)
+    invariant points.sum(point => point.brightness) == stars[..index].sum(each => each.brightness)
+    invariant every done in 0..index { point_of[done] == point_of[groups[done]] }
+
+    if groups[index] == index {
+      id = points.size
+      Star { position, brightness, is_pinned } = star
+      points.push(Point { id, brightest_star: index, position, brightness, is_pinned })
+      point_of.push(id)
+    } else {
+      id = point_of[groups[index]]
+      points[id] = points[id].with_star(stars, index)
+      point_of.push(id)
+    }
+  }
+
+  Merged { points, point_of }
+}
+
+fn Point.with_star(self, stars: [Star], index: Size) -> Point {
+  star = stars[index]
+  brightest_star = if star.outshines(stars[@brightest_star]) { index } else { @brightest_star }
+  Point {
+    id: @id,
+    brightest_star,
+    position: stars[brightest_star].position,
+    brightness: @brightness + star.brightness,
+    is_pinned: @is_pinned or star.is_pinned,
+  }
+}
+
+fn Star.outshines(self, other: Star) -> Bool {
+  rank(@brightness, @position) < rank(other.brightness, other.position)
+}
+
+// A key that puts the brightest first. Ties go by position, and not by row, so that the order of
+// the catalog doesn't change the sky.
+pub fn rank(brightness: Brightness, position: Position) -> (Int, Int, Int) {
+  (-brightness, position.dec, position.ra)
+}
+
+// Whether each star has a point, which is pinned if the star is, and stands on its brightest star.
+pub spec fn are_members(stars: [Star], points: [Point], point_of: [Size]) -> Bool {
+  point_of.size <= stars.size
+    and every id, point in points {
+      point.id == id
+        and point.brightest_star < point_of.size
+        and point_of[point.brightest_star] == id
+        and point.position == stars[point.brightest_star].position
+    }
+    and every index, id in point_of {
+      id < points.size
+        and (points[id].is_pinned or not stars[index].is_pinned)
+        and stars[index].brightness <= stars[points[id].brightest_star].brightness
+    }
+}
+
+// Whether each point is exactly as bright as its stars together.
+pub spec fn have_their_light(stars: [Star], points: [Point], point_of: [Size]) -> Bool {
+  every id, point in points { point.brightness == light_of(id, stars, point_of) }
+}
+
+pub spec fn light_of(id: Int, stars: [Star], point_of: [Size]) -> Int {
+  if point_of.size == 0 or point_of.size > stars.size { return 0 }
+  last = point_of.size - 1
+  light_of(id, stars, point_of[..last])
+    + if point_of[last] == id { stars[last].brightness } else { 0 }
+}
+
+pub spec fn close_pairs_merge(stars: [Star], point_of: [Size], reach: Int) -> Bool {
+  point_of.size == stars.size and every i, a in stars {
+    every j, b in stars {
+      if are_close(Place.of(a.position), Place.of(b.position), reach) { point_of[i] == point_of[j] }
+    }
+  }
+}
