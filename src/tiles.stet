@@ -1,0 +1,55 @@
+// Decides which of a tile's points stay, and which become glow.
+import ./merging { Brightness, Point }
+
+// The most points that one tile may hold.
+pub type Limit = Int where it >= 1
+
+// Both lists have the brightest first. The dome draws `points`, and `faded` makes up the glow.
+pub data Tile { points: List<Point>, faded: List<Point> }
+
+pub fn Tile.glow(self) -> Brightness { @faded.sum(point => point.brightness) }
+
+pub fn pinned_count(points: [Point]) -> Size { points.count(point => point.is_pinned) }
+
+pub fn fit(take candidates: List<Point>, limit: Limit) -> Tile {
+  proved require pinned_count(candidates) <= limit
+  claim is_permutation(result.points + result.faded, old candidates)
+  claim result.is_fitted(limit)
+
+  candidates.sort_by(point => merging.rank(point.brightness, point.position))
+  var points = List<Point>(), faded = List<Point>(), room = limit - pinned_count(candidates)
+  for at, point in candidates {
+    invariant is_permutation(points + faded, candidates[..at])
+    invariant room >= 0
+      and points.size + room + candidates[at..].count(each => each.is_pinned) == limit
+    invariant faded.size == 0 or room == 0
+    invariant every lost in faded { not lost.is_pinned }
+    invariant are_no_brighter(faded, points) and are_no_brighter(candidates[at..], points)
+
+    if point.is_pinned {
+      points.push(point)
+    } else if room > 0 {
+      points.push(point)
+      room -= 1
+    } else {
+      faded.push(point)
+    }
+  }
+
+  Tile { points, faded }
+}
+
+// Whether the tile is within its limit, and gave up only what it had to.
+pub spec fn Tile.is_fitted(self, limit: Int) -> Bool {
+  @points.size <= limit
+    and (@faded.size == 0 or @points.size == limit)
+    and every lost in @faded { not lost.is_pinned }
+    and are_no_brighter(@faded, @points)
+}
+
+// Only a pin lets a point stay while a brighter one fades.
+pub spec fn are_no_brighter(faded: [Point], points: [Point]) -> Bool {
+  every lost in faded {
+    every kept in points { kept.is_pinned or lost.brightness <= kept.brightness }
+  }
+}
