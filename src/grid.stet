@@ -20,7 +20,7 @@ data Band { first_tile: Size, tile_count: TilesInBand }
 
 // Tiles are numbered from 0, eastward in each band, and the bands go from south to north.
 pub type Grid { bands: List<Band>, pub readonly tiles: List<Bounds> }
-  claim @bands.size >= 1 and are_listed(@bands, @bands.size, @tiles)
+  claim 1 <= @bands.size <= 360 and are_listed(@bands, @bands.size, @tiles)
 
 // Whether each of these bands leads to its own tiles.
 spec fn are_listed(bands: [Band], band_count: Int, tiles: [Bounds]) -> Bool {
@@ -61,6 +61,7 @@ pub fn Grid.new(band_count: BandCount) -> Grid {
 }
 
 pub fn Grid.tile_of(self, position: Position) -> Size {
+  claim never panics
   claim result < @tiles.size and @tiles[result].covers(position)
 
   band = if position.dec == quarter_turn {

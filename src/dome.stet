@@ -1,0 +1,136 @@
+// The whole sky as the dome will show it: merged, shared out among the tiles, and fitted to them.
+import ./grid { Grid }
+import ./merging { Merged, Point, Star }
+import ./space { Reach }
+import ./tiles { Limit, Tile }
+
+pub data Dome { grid: Grid, merged: Merged, tiles: List<Tile> }
+
+// The tiles in which labels and lines need more points than the limit.
+pub data Overfull { tiles: List<Need> }
+pub data Need { tile: Size, points: Size }
+
+// The brightness of all the stars together has to fit in an Int.
+pub fn build(stars: [Star], grid: Grid, reach: Reach, limit: Limit) -> Dome {
+  // All the light is shown, once.
+  claim if succeeds {
+    result.tiles.sum(tile => light_in(tile)) == stars.sum(star => star.brightness)
+  }
+
+  claim if succeeds {
+    merging.have_their_light(stars, result.merged.points, result.merged.point_of)
+      and merging.are_members(stars, result.merged.points, result.merged.point_of)
+  }
+
+  claim if succeeds {
+    merging.close_pairs_merge(stars, result.merged.point_of, reach)
+  }
+
+  // Each tile has just the points in its part of the sky, and shows no more than it can.
+  claim if succeeds {
+    result.tiles.size == grid.tiles.size and every index, tile in result.tiles {
+      tile.is_fitted(limit)
+        and is_permutation(tile.points + tile.faded, points_in(index, result.merged.points, grid))
+        and every point in tile.points { grid.tiles[index].covers(point.position) }
+    }
+  }
+
+  // No label or line loses its star.
+  claim if succeeds {
+    every index, star in stars {
+      if star.is_pinned {
+        is_drawn(result.merged.points[result.merged.point_of[index]], result.tiles, grid)
+      }
+    }
+  }
+
+  merged = merging.merge(stars, reach)
+  fitted = fit_all(merged.points, grid, limit)
+  Dome { grid, merged, tiles: fitted }
+}
+
+fn fit_all(points: [Point], grid: Grid, limit: Limit) -> List<Tile> {
+  claim fails == any index in 0..grid.tiles.size {
+    points_in(index, points, grid).count(point => point.is_pinned) > limit
+  }
+
+  claim if succeeds {
+    result.size == grid.tiles.size and every index, tile in result {
+      tile.is_fitted(limit)
+        and is_permutation(tile.points + tile.faded, points_in(index, points, grid))
+    }
+  }
+
+  claim if succeeds {
+    result.sum(tile => light_in(tile)) == points.sum(point => point.brightness)
+  }
+
+  claim if succeeds {
+    every point in points {
+      if point.is_pinned { is_drawn(point, result, grid) }
+    }
+  }
+
+  shares = share_out(points, grid)
+  var needs = List<Need>()
+  for tile, share in shares {
+    invariant needs.is_empty() == every done in shares[..tile] { tiles.pinned_count(done) <= limit }
+
+    needed = tiles.pinned_count(share)
+    if needed > limit { needs.push(Need { tile, points: needed }) }
+  }
+
+  if not needs.is_empty() { fail Overfull { tiles: needs } }
+
+  var fitted = List<Tile>()
+  for at, share in shares {
+    invariant fitted.size == at
+    invariant every index, tile in fitted {
+      tile.is_fitted(limit)
+        and is_permutation(tile.points + tile.faded, shares[index])
+        and every point in shares[index] {
+          if point.is_pinned { tile.points.has(point) }
+        }
+    }
+
+    invariant fitted.sum(tile => light_in(tile))
+      == shares[..at].sum(done => done.sum(point => point.brightness))
+
+    fitted.push(tiles.fit(share, limit))
+  }
+
+  fitted
+}
+
+// Returns the points in each tile.
+fn share_out(points: [Point], grid: Grid) -> List<List<Point>> {
+  claim result.size == grid.tiles.size
+  claim every index, share in result { share == points_in(index, points, grid) }
+  claim result.sum(share => share.sum(point => point.brightness))
+    == points.sum(point => point.brightness)
+
+  var shares = List.filled(grid.tiles.size, List<Point>())
+  for at, point in points {
+    invariant shares.size == grid.tiles.size
+    invariant every index, share in shares { share == points_in(index, points[..at], grid) }
+    invariant shares.sum(share => share.sum(each => each.brightness))
+      == points[..at].sum(each => each.brightness)
+
+    shares[grid.tile_of(point.position)].push(point)
+  }
+
+  shares
+}
+
+spec fn points_in(tile: Int, points: [Point], grid: Grid) -> [Point] {
+  points.filter(point => grid.tile_of(point.position) == tile)
+}
+
+spec fn light_in(tile: Tile) -> Int {
+  tile.points.sum(point => point.brightness) + tile.faded.sum(point => point.brightness)
+}
+
+spec fn is_drawn(point: Point, fitted: [Tile], grid: Grid) -> Bool {
+  tile = grid.tile_of(point.position)
+  tile < fitted.size and fitted[tile].points.has(point)
+}
