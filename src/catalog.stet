@@ -1,0 +1,69 @@
+// Reads the source catalog, and moves each star to the show's date as it's read.
+import ./merging { Brightness, Star }
+import ./sheets { Sheet }
+import ./sky { Listing }
+
+// A full turn of the sky each year, in milliarcseconds. The fastest real star moves about 10,400.
+const max_motion = 1_296_000_000
+
+// The ids and the stars are both in the order of the file's rows.
+pub data Catalog { ids: Set<Text>, stars: List<Star> }
+
+// `years` is the time from the catalog's epoch to the show.
+pub fn read(path: Path, years: F64) -> Catalog {
+  // Since the total fits, so does every point and every glow.
+  claim if succeeds { result.stars.sum(star => star.brightness) <= Int.max_value() }
+  claim if succeeds { result.ids.size == result.stars.size }
+
+  var sheet = sheets.open(path)
+  (id, ra, dec) = (sheet.column("id"), sheet.column("ra"), sheet.column("dec"))
+  (pm_ra, pm_dec) = (sheet.column("pm_ra"), sheet.column("pm_dec"))
+  brightness = sheet.column("brightness")
+
+  var ids = Set<Text>(), stars = List<Star>(), total = 0
+  while sheet.next() {
+    invariant ids.size == stars.size and total == stars.sum(star => star.brightness)
+
+    if sheet.cell(id).is_empty() { fail sheet.mistake("the id is blank") }
+    if not ids.add(sheet.cell(id)) {
+      fail sheet.mistake("an earlier star has the id \"{sheet.cell(id)}\"")
+    }
+
+    listing = Listing {
+      ra: number_in(sheet, ra, 0, 360),
+      dec: number_in(sheet, dec, -90, 90),
+      pm_ra: motion_in(sheet, pm_ra),
+      pm_dec: motion_in(sheet, pm_dec),
+    }
+
+    light = brightness_in(sheet, brightness)
+    total = total.checked_add(light)
+      else fail sheet.mistake("the total brightness is over {Int.max_value()}")
+    stars.push(Star { position: listing.position_after(years), brightness: light })
+  }
+
+  Catalog { ids, stars }
+}
+
+fn number_in(sheet: Sheet, column: Size, low: Int, high: Int) -> F64 {
+  if sheet.cell(column).to_float() is some(number) and F64(low) <= number <= F64(high) {
+    return number
+  }
+
+  fail sheet.mistake("{sheet.header()[column].trim()} has to be a number from {low} to {high}")
+}
+
+// Catalogs leave a motion blank if it hasn't been measured.
+fn motion_in(sheet: Sheet, column: Size) -> F64 {
+  if sheet.cell(column).is_empty() {
+    0.0
+  } else {
+    number_in(sheet, column, -max_motion, max_motion)
+  }
+}
+
+fn brightness_in(sheet: Sheet, column: Size) -> Brightness {
+  if sheet.cell(column).to_int() is some(light) and light >= 0 { return light }
+
+  fail sheet.mistake("brightness has to be a whole number from 0 to {Int.max_value()}")
+}

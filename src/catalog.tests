@@ -1,0 +1,64 @@
+import system { FakeDisk }
+import ./sheets { BadInput }
+
+with Fs, Disk, FileInfo, FileControl = FakeDisk.new()
+
+const header = "id,ra,dec,pm_ra,pm_dec,brightness\n"
+
+// Returns each star after ten years, or else the mistake.
+fn outcome(contents: [u8]) -> Text {
+  Fs.files["in.csv"] = copy contents
+  catalog = read("in.csv", 10.0) catch BadInput(mistake) { return mistake.message }
+  List
+    .filled_by(catalog.stars.size, row => {
+      star = catalog.stars[row]
+      (ra, dec) = (sky.degrees_text(star.position.ra), sky.degrees_text(star.position.dec))
+      "{catalog.ids.key_at(row)} {ra} {dec} {star.brightness}"
+    })
+    .join("; ")
+}
+
+test "stars are moved as they're read, and a blank motion is none" {
+  expect outcome(header + "a,10,20,0,3600,5\nHIP 7,360,-90,,,0\n") == "a 10 20.01 5; HIP 7 0 -90 0"
+  expect outcome(header) == ""
+}
+
+test "columns are found by name, in files as other programs write them" {
+  text = "\u{feff}brightness,note, id ,dec,ra,pm_dec,pm_ra\r\n\r\n7,\"x,\r\ny\", a ,-1.5e1, 3 ,,"
+  expect outcome(text) == "a 3 -15 7"
+}
+
+test "a bad header is refused, even with no rows" {
+  expect outcome("") == "in.csv: there's no header row"
+  expect outcome("id,ra,dec,brightness\n") == "in.csv: there's no column called pm_ra"
+  expect outcome(" ra," + header) == "in.csv: more than one column is called ra"
+  expect outcome("ra," + header) == "in.csv, line 1: two columns have the same name"
+}
+
+table BadRow  | row: Str                        | message: Str {
+  blank_id    | " ,1,1,0,0,1"                   | "the id is blank"
+  repeated_id | "a,1,1,0,0,1"                   | "an earlier star has the id \"a\""
+  ra_too_high | "b,360.1,1,0,0,1"               | "ra has to be a number from 0 to 360"
+  ra_negative | "b,-0.1,1,0,0,1"                | "ra has to be a number from 0 to 360"
+  ra_blank    | "b,,1,0,0,1"                    | "ra has to be a number from 0 to 360"
+  dec_too_low | "b,1,-90.1,0,0,1"               | "dec has to be a number from -90 to 90"
+  dec_nan     | "b,1,NaN,0,0,1"                 | "dec has to be a number from -90 to 90"
+  huge_motion | "b,1,1,0,1e308,1"               | "pm_dec has to be a number from -1296000000 to 1296000000"
+  fraction    | "b,1,1,0,0,1.5"                 | "brightness has to be a whole number from 0 to 9223372036854775807"
+  negative    | "b,1,1,0,0,-1"                  | "brightness has to be a whole number from 0 to 9223372036854775807"
+  too_bright  | "b,1,1,0,0,9223372036854775807" | "the total brightness is over 9223372036854775807"
+  short_row   | "b,1,1,0,0"                     | "a row has a different number of cells than the header"
+  open_quote  | "\"b,1,1,0,0,1"                 | "a quote isn't closed"
+}
+
+test "a bad row is refused, with its line" {
+  bad = each(BadRow.all)
+  expect outcome(header + "a,0,0,0,0,1\n{bad.row}\n") == "in.csv, line 3: {bad.message}"
+}
+
+test "a damaged catalog is read or refused, and never panics" (position: u8, new_byte: u8?) {
+  var contents = copy (header + "\"a\",10.5,-20,1e3,3600,5\nb,360,90,,,0\n").bytes
+  at = Int(position) % contents.size
+  if new_byte is some(byte) { contents[at] = byte } else { contents.truncate(at) }
+  _ = outcome(contents)
+}
