@@ -22,6 +22,8 @@ pub data Point {
 // `point_of` has the id of each star's point, which is an index in `points`.
 pub data Merged { points: List<Point>, point_of: List<Size> }
 
+pub fn Merged.point_for(self, star: Size) -> Point { @points[@point_of[star]] }
+
 // The brightness of all the stars together has to fit in an Int.
 pub fn merge(stars: [Star], reach: Reach) -> Merged {
   claim result.point_of.size == stars.size

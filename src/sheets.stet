@@ -11,7 +11,9 @@ pub unique type Sheet { name: Text, input: io.Reader, rows: csv.LineReader }
 pub fn open(path: Path) -> Sheet {
   var sheet = Sheet { name: "{path}", input: io.reader(path), rows: csv.named_line_reader(',') }
   while sheet.rows.names.is_empty() {
-    if sheet.read_line() is none { fail BadInput { message: "{sheet.name}: there's no header row" } }
+    if sheet.read_line() is none {
+      fail BadInput { message: "{sheet.name}: there's no header row" }
+    }
   }
 
   sheet

@@ -15,7 +15,9 @@ pub fn fit(take candidates: List<Point>, limit: Limit) -> Tile {
   proved require pinned_count(candidates) <= limit
   claim is_permutation(result.points + result.faded, old candidates)
   claim result.is_fitted(limit)
-  claim every point in old candidates { if point.is_pinned { result.points.has(point) } }
+  claim every point in old candidates {
+    if point.is_pinned { result.points.has(point) }
+  }
 
   candidates.sort_by(point => merging.rank(point.brightness, point.position))
   var points = List<Point>(), faded = List<Point>(), room = limit - pinned_count(candidates)
