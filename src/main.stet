@@ -8,6 +8,7 @@ import ./catalog
 import ./dome { Overfull }
 import ./grid { BandCount, Grid }
 import ./output
+import ./overlays { Overlay }
 import ./sheets { BadInput }
 import ./sky
 import ./space { Separation }
@@ -20,6 +21,8 @@ data Options {
   date: time.Date,         // the day of the show, such as 2027-03-01
   limit: Limit,            // the most stars that a tile can hold
   separation: Separation,  // merge stars that are this close or closer
+  labels: cli.File?,       // CSV with a column called star
+  lines: cli.File?,        // CSV with columns called from and to
   epoch: Epoch = 2000.0,   // the year of the catalog's positions
   bands: BandCount = 18,   // rows of tiles from pole to pole
 }
@@ -41,10 +44,20 @@ fn run(options: Options) {
   // Saving would refuse too, but only after all the work.
   if is_taken(options.out.path()) { fail OutputTaken {} }
 
-  source = catalog.read(options.catalog.path(), sky.years_between(options.epoch, options.date))
+  var source = catalog.read(options.catalog.path(), sky.years_between(options.epoch, options.date))
+  drawn_over = read_overlays(options, source.ids)
+  overlays.pin(edit source.stars, drawn_over)
+
   reach = space.reach_of(options.separation)
   built = dome.build(source.stars, Grid(options.bands), reach, options.limit)
-  output.save(options.out.path(), built, source.ids)
+  output.save(options.out.path(), built, source.ids, drawn_over)
+}
+
+fn read_overlays(options: Options, ids: Set<Text>) -> List<Overlay> {
+  var found = List<Overlay>()
+  if options.labels is some(file) { found.push(overlays.read(:labels, file.path(), ids)) }
+  if options.lines is some(file) { found.push(overlays.read(:lines, file.path(), ids)) }
+  found
 }
 
 fn is_taken(folder: Path) -> Bool {
@@ -57,7 +70,10 @@ fn report_overfull(overfull: Overfull, limit: Limit) -> u8 {
     _ = report_error(1, "labels and lines need {need.points} points in tile {need.tile}")
   }
 
-  report_error(1, "the limit is {limit}, so nothing was written. Raise it, or use fewer stars")
+  report_error(
+    1,
+    "the limit is {limit}, so nothing was written. Raise it, or label and join fewer stars",
+  )
 }
 
 // Prints the message on standard error, with any control characters escaped, and returns the code.

@@ -84,3 +84,53 @@ test "nothing that exists is overwritten" with scenarios {
     expect read_file("sky/keep.txt") == "mine" and read_file("stars.csv") == stars
   })
 }
+
+test "a labeled star stays a point, and its label gets the new number" with scenarios {
+  with_tool(() => {
+    write_file(
+      "labels.csv",
+      "text,star,size\n\"Dim, but famous\",faint,9\nRunaway,fast,\nβ,bright, 2\n",
+    )
+    expect run_command("{fit} --limit 2 -o sky --labels labels.csv").exit_code == 0
+    expect lines_of("sky/tiles/3.csv")[1..] == ["2,10,0.005,120", "3,20,30,1"]
+    expect lines_of("sky/labels.csv")
+      == ["text,star,size", "\"Dim, but famous\",3,9", "Runaway,2,", "β,2, 2"]
+    expect read_file("sky/lines.csv") is none
+  })
+}
+
+test "lines stay attached, and one whose ends merged is left out" with scenarios {
+  with_tool(() => {
+    write_file(
+      "lines.csv",
+      "figure,from,to\nKite,south,fast\nKite,fast,bright\nKite,bright,faint\n",
+    )
+    expect run_command("{fit} --limit 2 -o sky --lines lines.csv").exit_code == 0
+    expect lines_of("sky/lines.csv") == ["figure,from,to", "Kite,1,2", "Kite,2,3"]
+    expect lines_of("sky/sources.csv").has("faint,3,3")
+  })
+}
+
+test "a label or a line has to name a star in the catalog" with scenarios {
+  with_tool(() => {
+    write_file("in.csv", "from,to\nfast,south\nfast,Vega\n")
+    expect run_command("{fit} --limit 2 -o sky --lines in.csv")
+      == refusal(2, "in.csv, line 3: the catalog has no star with the id \"Vega\"")
+    expect run_command("{fit} --limit 2 -o sky --labels in.csv")
+      == refusal(2, "in.csv: there's no column called star")
+  })
+}
+
+test "nothing is written if labels and lines need more than a tile holds" with scenarios {
+  with_tool(() => {
+    write_file("labels.csv", "star\n\"a, b\"\n")
+    write_file("lines.csv", "from,to\nfaint,fast\n")
+    result = run_command("{fit} --limit 2 -o sky --labels labels.csv --lines lines.csv")
+    expect result.exit_code == 1
+      and result.stderr.lines() == [
+        "starfit: labels and lines need 3 points in tile 3",
+        "starfit: the limit is 2, so nothing was written. Raise it, or label and join fewer stars",
+      ]
+    expect read_file("sky/tiles.csv") is none
+  })
+}

@@ -4,13 +4,14 @@ import file_trees { TreeWriter }
 import system
 import ./dome { Dome }
 import ./numbering { Numbers }
+import ./overlays { Overlay }
 import ./sky { degrees_text }
 import ./tiles { Tile }
 
 const chunk_bytes = 1 << 16
 
 // The folder appears whole or not at all. It may replace an empty folder, but nothing else.
-pub fn save(folder: Path, dome: Dome, ids: Set<Text>) {
+pub fn save(folder: Path, dome: Dome, ids: Set<Text>, overlays: [Overlay]) {
   numbers = Numbers(dome)
   options = system.TreeOptions {
     max_total_bytes: Size.largest(),
@@ -23,6 +24,10 @@ pub fn save(folder: Path, dome: Dome, ids: Set<Text>) {
     tree.add_folder("tiles")
     for index, tile in dome.tiles { add_tile(edit tree, "tiles/{index}.csv", tile, numbers) }
     add_sources(edit tree, dome, ids, numbers)
+    for overlay in overlays {
+      rows = overlay.rewritten(dome.merged, numbers)
+      add_csv(edit tree, overlay.kind.file_name, overlay.header, rows.size, row => rows[row])
+    }
   })
 }
 
