@@ -9,6 +9,7 @@ import ./dome { Overfull }
 import ./grid { BandCount, Grid }
 import ./output
 import ./overlays { Overlay }
+import ./report { Report }
 import ./sheets { BadInput }
 import ./sky
 import ./space { Separation }
@@ -50,7 +51,9 @@ fn run(options: Options) {
 
   reach = space.reach_of(options.separation)
   built = dome.build(source.stars, Grid(options.bands), reach, options.limit)
-  output.save(options.out.path(), built, source.ids, drawn_over)
+  findings = Report(source, built, drawn_over)
+  output.save(options.out.path(), built, source.ids, drawn_over, findings.full_text())
+  Console.print(findings.summary.trim_end())
 }
 
 fn read_overlays(options: Options, ids: Set<Text>) -> List<Overlay> {

@@ -134,3 +134,45 @@ test "nothing is written if labels and lines need more than a tile holds" with s
     expect read_file("sky/tiles.csv") is none
   })
 }
+
+test "the report says how faint each tile goes" with scenarios {
+  with_tool(() => {
+    write_file("labels.csv", "star\nfaint\n")
+    write_file("lines.csv", "from,to\nsouth,fast\nfast,bright\n")
+    result = run_command("{fit} --limit 2 -o sky --labels labels.csv --lines lines.csv")
+    summary = """
+      Stars:      5 read, 4 after merging
+      Points:     3 drawn, 1 turned into glow
+      Brightness: 131 = 124 in points + 7 in glow
+      Tiles:      6, of which 1 had too many points
+      Depth:      3 at best, 120 at worst
+      Labels:     1 written
+      Lines:      1 written, 1 left out since their ends merged
+
+      """
+    expect result == CommandResult { stdout: summary }
+
+    lines = lines_of("sky/report.txt")
+    expect lines.join("\n").starts_with(summary)
+    expect lines.last_items(10) == [
+      "tile                ra             dec  points  pinned  depth  brightest in glow  glow",
+      "   0    0.00 to 120.00  -90.00 to 0.00       0       0      -                  -     0",
+      "   1  120.00 to 240.00  -90.00 to 0.00       0       0      -                  -     0",
+      "   2  240.00 to 360.00  -90.00 to 0.00       1       1      3                  -     0",
+      "   3    0.00 to 120.00   0.00 to 90.00       2       2    120                  7     7",
+      "   4  120.00 to 240.00   0.00 to 90.00       0       0      -                  -     0",
+      "   5  240.00 to 360.00   0.00 to 90.00       0       0      -                  -     0",
+      "",
+      "Lines left out since their ends merged",
+      "fast to bright",
+    ]
+  })
+}
+
+test "a catalog with no stars makes a dark sky" with scenarios {
+  with_tool(() => {
+    write_file("stars.csv", stars.lines()[0])
+    expect run_command("{fit} --limit 2 -o sky").stdout.starts_with("Stars:      0 read")
+    expect lines_of("sky/tiles.csv")[1..].all(line => line.ends_with(",,0,0"))
+  })
+}

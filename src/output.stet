@@ -11,7 +11,7 @@ import ./tiles { Tile }
 const chunk_bytes = 1 << 16
 
 // The folder appears whole or not at all. It may replace an empty folder, but nothing else.
-pub fn save(folder: Path, dome: Dome, ids: Set<Text>, overlays: [Overlay]) {
+pub fn save(folder: Path, dome: Dome, ids: Set<Text>, overlays: [Overlay], report: Str) {
   numbers = Numbers(dome)
   options = system.TreeOptions {
     max_total_bytes: Size.largest(),
@@ -28,6 +28,8 @@ pub fn save(folder: Path, dome: Dome, ids: Set<Text>, overlays: [Overlay]) {
       rows = overlay.rewritten(dome.merged, numbers)
       add_csv(edit tree, overlay.kind.file_name, overlay.header, rows.size, row => rows[row])
     }
+
+    tree.add_file("report.txt", add => add(report))
   })
 }
 

@@ -44,7 +44,10 @@ pub fn pin(edit stars: [Star], overlays: [Overlay]) {
   }
 
   used = Set.of(overlays.flat_map(overlay => overlay.stars()))
-  prove every star: Size { used.has(star) == overlays.any(overlay => overlay.names(star)) }
+  prove every star: Size {
+    used.has(star) == overlays.any(overlay => overlay.names(star))
+  }
+
   for index in 0..stars.size { stars[index].is_pinned = used.has(index) }
 }
 

@@ -56,7 +56,8 @@ fn radians_to_units(angle: F64) -> Int {
     else panic("a star's place and motion are finite")
 }
 
-pub fn units_to_radians(angle: Int) -> F64 { (F64(angle) / F64(units_per_degree)).to_radians() }
+pub fn units_to_degrees(angle: Int) -> F64 { F64(angle) / F64(units_per_degree) }
+pub fn units_to_radians(angle: Int) -> F64 { units_to_degrees(angle).to_radians() }
 
 // The result has a length of 1.
 pub fn Position.direction(self) -> Direction {

@@ -9,6 +9,22 @@ pub data Tile { points: List<Point>, faded: List<Point> }
 
 pub fn Tile.glow(self) -> Brightness { @faded.sum(point => point.brightness) }
 
+pub fn Tile.brightest_faded(self) -> Brightness? { @faded.map(point => point.brightness).max() }
+
+// How faint the tile goes: its faintest point that nothing in the glow outshines. A pinned point
+// that's fainter still doesn't count, since it would make the tile seem deeper than it is.
+pub fn Tile.depth(self) -> Brightness? {
+  claim if result is some(depth) {
+    @points.any(point => point.brightness == depth) and @faded.all(lost => lost.brightness <= depth)
+  }
+
+  cutoff = @brightest_faded()
+  @points
+    .map(point => point.brightness)
+    .filter(light => not (cutoff is some(brightest) and light < brightest))
+    .min()
+}
+
 pub fn pinned_count(points: [Point]) -> Size { points.count(point => point.is_pinned) }
 
 pub fn fit(take candidates: List<Point>, limit: Limit) -> Tile {

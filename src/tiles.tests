@@ -1,7 +1,7 @@
 import ./sky { Position }
 
-// Fits points of these brightnesses, and returns the ids that stay and the glow. An id is an index.
-fn fitted(brightnesses: [Int], pinned: [Int], limit: Limit) -> (List<Int>, Int) {
+// Fits points of these brightnesses. An id is an index.
+fn tile_of(brightnesses: [Int], pinned: [Int], limit: Limit) -> Tile {
   candidates = List.filled_by(brightnesses.size, id => Point {
     id,
     brightest_star: id,
@@ -11,7 +11,12 @@ fn fitted(brightnesses: [Int], pinned: [Int], limit: Limit) -> (List<Int>, Int) 
   })
 
   if pinned_count(candidates) > limit { panic("the test pins too many points") }
-  tile = fit(candidates, limit)
+  fit(candidates, limit)
+}
+
+// Returns the ids that stay, and the glow.
+fn fitted(brightnesses: [Int], pinned: [Int], limit: Limit) -> (List<Int>, Int) {
+  tile = tile_of(brightnesses, pinned, limit)
   (tile.points.map(point => Int(point.id)), tile.glow())
 }
 
@@ -30,4 +35,14 @@ test "a pinned point stays however faint it is, and takes up a place" {
 
 test "a tie at the limit goes to the southern point" {
   expect fitted([5, 5, 5], [], 2) == ([2, 1], 5)
+}
+
+test "a tile's depth leaves out pinned points that are fainter than the glow's brightest" {
+  expect tile_of([1, 30, 20, 4], [], 9).depth() == 1
+  expect tile_of([1, 30, 20, 4], [], 2).depth() == 20
+  expect tile_of([1, 30, 20, 4], [2], 2).depth() == 20
+  expect tile_of([1, 30, 20, 4], [0], 2).depth() == 30
+  expect tile_of([5, 5, 5], [], 2).depth() == 5
+  expect tile_of([1, 30], [0], 1).depth() is none
+  expect tile_of([], [], 1).depth() is none
 }

@@ -1,0 +1,100 @@
+// Tells the team what became of the catalog, and how faint each part of the sky goes.
+import unicode
+import ./catalog { Catalog }
+import ./dome { Dome }
+import ./merging { Brightness }
+import ./overlays { Overlay }
+import ./sky
+import ./tiles
+
+pub data Report { summary: Text, details: Text }
+
+pub fn Report.new(source: Catalog, dome: Dome, overlays: [Overlay]) -> Report {
+  Report {
+    summary: summary(source, dome, overlays),
+    details: depth_table(dome) + collapsed_lines(source, dome, overlays),
+  }
+}
+
+pub fn Report.full_text(self) -> Text { "{@summary}\n{@details}" }
+
+fn summary(source: Catalog, dome: Dome, overlays: [Overlay]) -> Text {
+  drawn = dome.tiles.sum(tile => tile.points.size)
+  faded = dome.tiles.sum(tile => tile.faded.size)
+  total_light = source.stars.sum(star => star.brightness)
+  drawn_light = dome.tiles.sum(tile => tile.points.sum(point => point.brightness))
+  glow = dome.tiles.sum(tile => tile.glow())
+  glowing = dome.tiles.count(tile => not tile.faded.is_empty())
+
+  var text = """
+    Stars:      {source.stars.size.with_commas()} read, {dome.merged.points.size.with_commas()} after merging
+    Points:     {drawn.with_commas()} drawn, {faded.with_commas()} turned into glow
+    Brightness: {total_light.with_commas()} = {drawn_light.with_commas()} in points + {glow.with_commas()} in glow
+    Tiles:      {dome.tiles.size.with_commas()}, of which {glowing.with_commas()} had too many points
+
+    """
+
+  depths = dome.tiles.filter_map(tile => tile.depth())
+  if (depths.min(), depths.max()) is (some(deepest), some(shallowest)) {
+    text.add("Depth:      {deepest.with_commas()} at best, {shallowest.with_commas()} at worst\n")
+  }
+
+  for overlay in overlays {
+    left_out = overlay.rows.count(row => row.is_collapsed(dome.merged))
+    written = (overlay.rows.size - left_out).with_commas()
+    text.add(match overlay.kind {
+      :labels => "Labels:     {written} written\n"
+      :lines =>
+        "Lines:      {written} written, {left_out.with_commas()} left out since their ends merged\n"
+    })
+  }
+
+  text
+}
+
+fn depth_table(dome: Dome) -> Text {
+  var rows: List<List<Text>> = [
+    ["tile", "ra", "dec", "points", "pinned", "depth", "brightest in glow", "glow"],
+  ]
+
+  for index, tile in dome.tiles {
+    bounds = dome.grid.tiles[index]
+    rows.push([
+      "{index}",
+      span(bounds.ra_from, bounds.ra_to),
+      span(bounds.dec_from, bounds.dec_to),
+      tile.points.size.with_commas(),
+      tiles.pinned_count(tile.points).with_commas(),
+      brightness_or_dash(tile.depth()),
+      brightness_or_dash(tile.brightest_faded()),
+      tile.glow().with_commas(),
+    ])
+  }
+
+  """
+    How faint each tile goes
+    A tile draws every point that's brighter than its depth, and at least one that's just as bright.
+    It only draws a fainter one if that's pinned by a label or a line. Smaller depths are fainter.
+
+    {unicode.format_table(rows, List.filled(rows[0].size, :right))}
+    """
+}
+
+fn span(from: Int, to: Int) -> Text {
+  "{sky.units_to_degrees(from).to_fixed(2)} to {sky.units_to_degrees(to).to_fixed(2)}"
+}
+
+fn brightness_or_dash(brightness: Brightness?) -> Text {
+  if brightness is some(light) { light.with_commas() } else { "-" }
+}
+
+fn collapsed_lines(source: Catalog, dome: Dome, overlays: [Overlay]) -> Text {
+  var text = ""
+  for overlay in overlays {
+    for row in overlay.rows.filter(row => row.is_collapsed(dome.merged)) {
+      text.add(row.references.map(end => source.ids.key_at(end.star)).join(" to ") + "\n")
+    }
+  }
+
+  if text.is_empty() { "" } else { "\nLines left out since their ends merged\n{text}" }
+}
