@@ -2,6 +2,7 @@
 import cli
 import error
 import io
+import printf
 import system
 import time
 import ./catalog
@@ -51,9 +52,12 @@ fn run(options: Options) {
 
   reach = space.reach_of(options.separation)
   built = dome.build(source.stars, Grid(options.bands), reach, options.limit)
-  findings = Report(source, built, drawn_over)
+  findings = Report(source, built, drawn_over, options.separation)
   output.save(options.out.path(), built, source.ids, drawn_over, findings.full_text())
-  Console.print(findings.summary.trim_end())
+
+  // The summary has ids from the catalog, which mustn't be able to control the terminal.
+  for line in findings.summary.lines() { Console.print(printf.replace_control_chars(line)) }
+  if findings.warning is some(warning) { io.print_error("starfit: warning: {warning}") }
 }
 
 fn read_overlays(options: Options, ids: Set<Text>) -> List<Overlay> {

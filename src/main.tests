@@ -148,6 +148,7 @@ test "the report says how faint each tile goes" with scenarios {
       Depth:      3 at best, 120 at worst
       Labels:     1 written
       Lines:      1 written, 1 left out since their ends merged
+      Merges:     the widest is 18.0 arcseconds, from fast to bright
 
       """
     expect result == CommandResult { stdout: summary }
@@ -174,5 +175,18 @@ test "a catalog with no stars makes a dark sky" with scenarios {
     write_file("stars.csv", stars.lines()[0])
     expect run_command("{fit} --limit 2 -o sky").stdout.starts_with("Stars:      0 read")
     expect lines_of("sky/tiles.csv")[1..].all(line => line.ends_with(",,0,0"))
+  })
+}
+
+test "a chain that carries light more than ten separations gets a warning" with scenarios {
+  links = each(11, 12)
+  with_tool(() => {
+    // The stars are 18 arcseconds apart, and the last is the brightest.
+    chain = List.filled_by(links + 1, i => "s{i},10,{F64(i) * 0.005},,,{i}")
+    write_file("stars.csv", stars.lines()[0] + "\n" + chain.join("\n"))
+    result = run_command("{fit} --limit 2 -o sky")
+    expect result.exit_code == 0
+    expect result.stdout.contains("widest is {18 * links}.0 arcseconds, from s0 to s{links}")
+    expect result.stderr.starts_with("starfit: warning: a chain of close stars") == (links == 12)
   })
 }

@@ -5,15 +5,56 @@ import ./dome { Dome }
 import ./merging { Brightness }
 import ./overlays { Overlay }
 import ./sky
+import ./space { Separation }
 import ./tiles
 
-pub data Report { summary: Text, details: Text }
+// Only a long chain of close pairs can carry a star's light this many separations.
+const wide_merge_separations = 10.0
 
-pub fn Report.new(source: Catalog, dome: Dome, overlays: [Overlay]) -> Report {
+pub data Report { summary: Text, warning: Text?, details: Text }
+
+// How far a star's light was carried, to the point that it's part of.
+data Shift { star: Size, arcseconds: F64 }
+
+pub fn Report.new(
+  source: Catalog,
+  dome: Dome,
+  overlays: [Overlay],
+  separation: Separation,
+) -> Report {
+  var text = summary(source, dome, overlays), warning: Text? = none
+  if widest_merge(source, dome) is some(shift) {
+    leader = dome.merged.point_for(shift.star).brightest_star
+    (from, to) = (source.ids.key_at(shift.star), source.ids.key_at(leader))
+    distance = "{shift.arcseconds.to_fixed(1)} arcseconds"
+    text.add("Merges:     the widest is {distance}, from {from} to {to}\n")
+
+    // The second term is for rounding, which would otherwise count when the separation is 0.
+    if shift.arcseconds > wide_merge_separations * separation + 1e-6 {
+      warning = "a chain of close stars carried light {distance}. The sky around {to} may be too crowded for this separation"
+    }
+  }
+
   Report {
-    summary: summary(source, dome, overlays),
+    summary: text,
+    warning,
     details: depth_table(dome) + collapsed_lines(source, dome, overlays),
   }
+}
+
+// Returns none if no stars merged.
+fn widest_merge(source: Catalog, dome: Dome) -> Shift? {
+  var widest: Shift? = none
+  for index, star in source.stars {
+    point = dome.merged.point_for(index)
+    if point.brightest_star == index { continue }
+
+    arcseconds = star.position.arcseconds_to(point.position)
+    if widest is some(shift) and shift.arcseconds >= arcseconds { continue }
+    widest = Shift { star: index, arcseconds }
+  }
+
+  widest
 }
 
 pub fn Report.full_text(self) -> Text { "{@summary}\n{@details}" }

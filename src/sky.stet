@@ -65,6 +65,13 @@ pub fn Position.direction(self) -> Direction {
   Direction { x: dec.cos() * ra.cos(), y: dec.cos() * ra.sin(), z: dec.sin() }
 }
 
+pub fn Position.arcseconds_to(self, other: Position) -> F64 {
+  (a, b) = (@direction(), other.direction())
+  apart = (a.x - b.x).hypot(a.y - b.y).hypot(a.z - b.z)
+  together = (a.x + b.x).hypot(a.y + b.y).hypot(a.z + b.z)
+  2.0 * apart.atan2(together).to_degrees() * 3600.0
+}
+
 // Writes an angle in degrees, exactly, and with no zeros at the end.
 pub fn degrees_text(angle: Int) -> Text { Degrees.units(angle).text().without_trailing_zeros() }
 
