@@ -53,7 +53,15 @@ fn run(options: Options) {
   reach = space.reach_of(options.separation)
   built = dome.build(source.stars, Grid(options.bands), reach, options.limit)
   findings = Report(source, built, drawn_over, options.separation)
-  output.save(options.out.path(), built, source.ids, drawn_over, findings.full_text())
+  output.save(
+    options.out.path(),
+    built,
+    source.ids,
+    drawn_over,
+    findings.full_text(),
+  ) catch error.Error { code: "exists", .. } {
+    fail OutputTaken {}
+  }
 
   // The summary has ids from the catalog, which mustn't be able to control the terminal.
   for line in findings.summary.lines() { Console.print(printf.replace_control_chars(line)) }

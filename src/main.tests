@@ -1,5 +1,7 @@
 // These tests run the real main on a simulated machine.
-import server/scenarios { CommandResult, read_file, run_command, write_file }
+import server/scenarios {
+  CommandResult, check_all_or_nothing, check_concurrent, read_file, run_command, write_file,
+}
 
 // After ten years, `fast` has crossed into the next tile, and is 18 arcseconds from `bright`.
 const stars = """
@@ -188,5 +190,23 @@ test "a chain that carries light more than ten separations gets a warning" with 
     expect result.exit_code == 0
     expect result.stdout.contains("widest is {18 * links}.0 arcseconds, from s0 to s{links}")
     expect result.stderr.starts_with("starfit: warning: a chain of close stars") == (links == 12)
+  })
+}
+
+test "after a kill, a power cut or a failing disk, the folder is whole or absent" with scenarios {
+  with_tool(() => check_all_or_nothing("{fit} --limit 2 -o sky"))
+}
+
+test "two runs for one folder never mix their files" with scenarios {
+  // A run gives way, on purpose, to one that's already saving.
+  with_tool(() => check_concurrent("{fit} --limit 1 -o sky", "{fit} --limit 3 -o sky", busy: [
+    "it's busy",
+  ]))
+}
+
+test "a folder that can't be saved is reported" with scenarios {
+  with_tool(() => {
+    expect run_command("{fit} --limit 2 -o missing/sky")
+      == refusal(3, "couldn't save missing/sky: no such file or folder")
   })
 }
