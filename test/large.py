@@ -1,0 +1,87 @@
+#!/usr/bin/env python3
+"""Runs the built program, $PROGRAM, on a large catalog, and checks the rules from its files alone.
+
+The catalog has stars all over the sky, a close pair across each of many tile edges, and crowds in
+which a search that tried every pair would take hours. STARS sets how many are scattered.
+"""
+import csv
+import math
+import os
+import random
+import subprocess
+from collections import Counter
+
+SCATTERED = int(os.environ.get("STARS", 400_000))
+CROWD = 60_000
+LIMIT = 300
+rng = random.Random(1)
+brightness = []  # A star's id is its index.
+
+
+def add_star(out, ra, dec, motion=0):
+    brightness.append(int(100 * rng.paretovariate(1.2)))
+    out.write(f"{len(brightness) - 1},{ra:.9f},{dec:.9f},{motion},{-motion},{brightness[-1]}\n")
+    return len(brightness) - 1
+
+
+def write_inputs():
+    """Returns the groups that have to merge, and the stars that are labeled."""
+    with open("stars.csv", "w") as out:
+        out.write("id,ra,dec,pm_ra,pm_dec,brightness\n")
+        for _ in range(SCATTERED):
+            dec = math.degrees(math.asin(rng.uniform(-1, 1)))
+            add_star(out, rng.uniform(0, 360), dec, rng.randint(-500, 500))
+
+        groups = [
+            [add_star(out, 359.999, dec - 0.001), add_star(out, 0.001, dec + 0.001)]
+            for dec in range(-80, 90, 10)
+        ]
+        for place in [
+            lambda: (rng.uniform(0, 360), 90 - rng.uniform(0, 0.02)),
+            lambda: (rng.uniform(0, 360), -90),
+            lambda: (180 + rng.gauss(0, 1e-5), rng.gauss(0, 1e-5)),
+        ]:
+            groups.append([add_star(out, *place()) for _ in range(CROWD)])
+
+    labeled = rng.sample(range(SCATTERED), 3000)
+    with open("labels.csv", "w") as out:
+        out.write("star,text\n" + "".join(f"{star},{star}\n" for star in labeled))
+    return groups, labeled
+
+
+def rows_of(name):
+    with open(f"sky/{name}", newline="") as file:
+        yield from csv.DictReader(file)
+
+
+def read_tiles():
+    """Returns the brightness of each point and each glow, by its tile and its star number."""
+    shown, last_number = {}, 0
+    for tile in rows_of("tiles.csv"):
+        points = list(rows_of(f"tiles/{tile['tile']}.csv"))
+        assert len(points) == int(tile["stars"]) <= LIMIT, tile
+        shown[tile["tile"], ""] = int(tile["glow"])
+        for point in points:
+            last_number += 1
+            assert int(point["star"]) == last_number, point
+            assert float(tile["ra_from"]) <= float(point["ra"]) < float(tile["ra_to"]), point
+            assert float(tile["dec_from"]) <= float(point["dec"]) <= float(tile["dec_to"]), point
+            shown[tile["tile"], point["star"]] = int(point["brightness"])
+    return shown
+
+
+groups, labeled = write_inputs()
+options = f"--date 2027-03-01 --limit {LIMIT} --separation 30 --labels labels.csv --out sky"
+subprocess.run([os.environ["PROGRAM"], "stars.csv", *options.split()], check=True, timeout=120)
+
+fates, light = [], Counter()
+for star, source in enumerate(rows_of("sources.csv")):
+    assert source["id"] == str(star), source
+    fates.append((source["tile"], source["star"]))
+    light[fates[-1]] += brightness[star]
+
+assert len(fates) == len(brightness), "a star is missing"
+assert +light == +Counter(read_tiles()), "light was lost or counted twice"
+assert all(len({fates[star] for star in group}) == 1 for group in groups), "a group didn't merge"
+assert all(fates[star][1] for star in labeled), "a labeled star became glow"
+assert [label["star"] for label in rows_of("labels.csv")] == [fates[star][1] for star in labeled]
