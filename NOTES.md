@@ -20,3 +20,24 @@
 5. Only the faintest points become glow, and only when their tile is full.
 6. Each point is where its brightest star is on the show's date, in the tile that covers that place.
 7. The dome never gets half a sky, and no existing file is overwritten.
+
+## Other rules
+- A star moves in a straight line across the line of sight, to midnight UTC at the start of the
+  show's date. The coordinates stay in the catalog's frame, with no precession.
+- A blank motion counts as none. A motion of more than a full turn a year is refused as a mistake.
+- Positions are rounded to a ten-millionth of a degree before stars are merged or put in tiles.
+- Stars merge before any become glow, so faint stars that merge can outshine a brighter single one.
+- Stars that labels or lines use merge like any others, so two labels can lead to one point.
+- A line whose ends merge into one point is left out, and listed in the report. Every other label
+  and line is kept in its order, even if merging makes two of them the same.
+- Of two stars or points that are equally bright, the southern one comes first, and then the one
+  with the lower right ascension. So the order of the catalog's rows doesn't change the tiles.
+- Tiles are numbered from 0, eastward in each band, from the south pole up. A tile includes its
+  `from` edges and not its `to` edges, except for the north pole. Empty tiles are written too.
+- Star numbers count from 1 through the tiles in order. They change when the inputs or options do.
+- A tile has no depth if it's empty, or if its glow has a point that's brighter than all that it
+  draws. The report shows a dash, and the summary's best and worst leave that tile out.
+- The warning about a wide merge comes when light is carried more than ten times the separation.
+- The first mistake in an input stops the run, and no row is ever skipped. That includes a repeated
+  id, an id that the catalog lacks, a row of over 1 MiB, and a total brightness of 2^63 or more.
+- Spaces around ids, numbers and column names are ignored. Ids are otherwise compared exactly.

@@ -1,0 +1,3 @@
+star,text
+Mizar A,Mizar
+Groombridge 1830,A runaway star
