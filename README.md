@@ -60,7 +60,8 @@ These hold for every sky that's built in memory, from the moved stars:
 
 - Each point is exactly as bright as its stars together, each point is either drawn or in one tile's
   glow, and all the points and glow add up to the catalog's brightness.
-- Every star that a label or a line names is part of a point that's drawn.
+- Every star that a label or a line uses is part of a point that's drawn. Finding those stars by
+  their ids is only tested.
 - No tile draws more than its limit. A point only becomes glow if its tile is full, and only points
   that labels or lines use are drawn in place of a brighter one.
 - Fitting is refused just when labels and lines need more points than the limit in some tile.
@@ -71,6 +72,7 @@ These hold for every sky that's built in memory, from the moved stars:
 ## What's only tested
 
 - Reading the files, moving the stars, and that stars which no chain of close pairs links stay apart.
+- That the command passes the right values from each step to the next.
 - Numbering the points, rewriting labels and lines, and writing the files and the report. The tiles,
   labels and lines are compared with a plain model's on random skies, at the poles and the tiles'
   corners. A script checks the files written for 580,000 stars.

@@ -19,6 +19,7 @@ pub fn build(stars: [Star], grid: Grid, reach: Reach, limit: Limit) -> Dome {
 
   claim if succeeds {
     merging.have_their_light(stars, result.merged.points, result.merged.point_of)
+      and merging.have_their_pins(stars, result.merged.points, result.merged.point_of)
       and merging.are_members(stars, result.merged.points, result.merged.point_of)
   }
 

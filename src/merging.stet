@@ -29,6 +29,7 @@ pub fn merge(stars: [Star], reach: Reach) -> Merged {
   claim result.point_of.size == stars.size
   claim are_members(stars, result.points, result.point_of)
   claim have_their_light(stars, result.points, result.point_of)
+  claim have_their_pins(stars, result.points, result.point_of)
   claim result.points.sum(point => point.brightness) == stars.sum(star => star.brightness)
   claim close_pairs_merge(stars, result.point_of, reach)
 
@@ -38,6 +39,7 @@ pub fn merge(stars: [Star], reach: Reach) -> Merged {
     invariant point_of.size == index
     invariant are_members(stars, points, point_of)
     invariant have_their_light(stars, points, point_of)
+    invariant have_their_pins(stars, points, point_of)
     invariant points.sum(point => point.brightness) == stars[..index].sum(each => each.brightness)
     invariant every done in 0..index { point_of[done] == point_of[groups[done]] }
 
@@ -104,6 +106,14 @@ pub spec fn light_of(id: Int, stars: [Star], point_of: [Size]) -> Int {
   last = point_of.size - 1
   light_of(id, stars, point_of[..last])
     + if point_of[last] == id { stars[last].brightness } else { 0 }
+}
+
+// Whether a point is only pinned if one of its stars is.
+pub spec fn have_their_pins(stars: [Star], points: [Point], point_of: [Size]) -> Bool {
+  point_of.size <= stars.size and every id, point in points {
+    not point.is_pinned
+      or any index in 0..point_of.size { point_of[index] == id and stars[index].is_pinned }
+  }
 }
 
 pub spec fn close_pairs_merge(stars: [Star], point_of: [Size], reach: Int) -> Bool {

@@ -7,7 +7,12 @@ pub type Limit = Int where it >= 1
 // Both lists have the brightest first. The dome draws `points`, and `faded` makes up the glow.
 pub data Tile { points: List<Point>, faded: List<Point> }
 
-pub fn Tile.glow(self) -> Brightness { @faded.sum(point => point.brightness) }
+pub fn Tile.glow(self) -> Brightness {
+  // The claims about the whole sky's light count the faded points, and this ties the glow to them.
+  claim result == @faded.sum(point => point.brightness)
+
+  @faded.sum(point => point.brightness)
+}
 
 pub fn Tile.brightest_faded(self) -> Brightness? { @faded.map(point => point.brightness).max() }
 

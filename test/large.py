@@ -1,8 +1,8 @@
 #!/usr/bin/env python3
 """Runs the built program, $PROGRAM, on a large catalog, and checks the rules from its files alone.
 
-The catalog has stars all over the sky, a close pair across each of many tile edges, and crowds in
-which a search that tried every pair would take hours. STARS sets how many are scattered.
+The catalog has stars all over the sky, a close pair across each of many tile edges, and dense crowds
+at both poles and on a tile's corner. STARS sets how many are scattered.
 """
 import csv
 import math
