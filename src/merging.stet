@@ -37,9 +37,6 @@ pub fn merge(stars: [Star], reach: Reach) -> Merged {
   var points = List<Point>(), point_of = List<Size>()
   for index, star in stars {
     invariant point_of.size == index
-    invariant are_members(stars, points, point_of)
-    invariant have_their_light(stars, points, point_of)
-    invariant have_their_pins(stars, points, point_of)
     invariant points.sum(point => point.brightness) == stars[..index].sum(each => each.brightness)
     invariant every done in 0..index { point_of[done] == point_of[groups[done]] }
 

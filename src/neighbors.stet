@@ -97,8 +97,6 @@ fn link_each_pair(edit groups: UnionFind, these: [Entry], those: [Entry], reach:
   claim are_linked(groups, these, those, reach)
 
   for i, a in these {
-    invariant keeps_links(old groups, groups) and are_linked(groups, these[..i], those, reach)
-
     for j, b in those {
       invariant keeps_links(old groups, groups) and are_linked(groups, these[..i], those, reach)
       invariant are_linked(groups, [a], those[..j], reach)

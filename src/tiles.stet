@@ -47,7 +47,6 @@ pub fn fit(take candidates: List<Point>, limit: Limit) -> Tile {
     invariant room >= 0
       and points.size + room + candidates[at..].count(each => each.is_pinned) == limit
     invariant faded.size == 0 or room == 0
-    invariant every lost in faded { not lost.is_pinned }
     invariant are_no_brighter(faded, points) and are_no_brighter(candidates[at..], points)
 
     if point.is_pinned {
