@@ -31,6 +31,7 @@ pub fn build(stars: [Star], grid: Grid, reach: Reach, limit: Limit) -> Dome {
   claim if succeeds {
     result.tiles.size == grid.tiles.size and every index, tile in result.tiles {
       tile.is_fitted(limit)
+        and tiles.are_brightest_first(tile.points)
         and is_permutation(tile.points + tile.faded, points_in(index, result.merged.points, grid))
         and every point in tile.points { grid.tiles[index].covers(point.position) }
     }
@@ -58,6 +59,7 @@ fn fit_all(points: [Point], grid: Grid, limit: Limit) -> List<Tile> {
   claim if succeeds {
     result.size == grid.tiles.size and every index, tile in result {
       tile.is_fitted(limit)
+        and tiles.are_brightest_first(tile.points)
         and is_permutation(tile.points + tile.faded, points_in(index, points, grid))
     }
   }
@@ -88,6 +90,7 @@ fn fit_all(points: [Point], grid: Grid, limit: Limit) -> List<Tile> {
     invariant fitted.size == at
     invariant every index, tile in fitted {
       tile.is_fitted(limit)
+        and tiles.are_brightest_first(tile.points)
         and is_permutation(tile.points + tile.faded, shares[index])
         and every point in shares[index] {
           if point.is_pinned { tile.points.has(point) }

@@ -14,13 +14,27 @@ pub fn Tile.glow(self) -> Brightness {
   @faded.sum(point => point.brightness)
 }
 
-pub fn Tile.brightest_faded(self) -> Brightness? { @faded.map(point => point.brightness).max() }
+pub fn Tile.brightest_faded(self) -> Brightness? {
+  claim (result is none) == @faded.is_empty()
+  claim if result is some(brightest) {
+    @faded.any(lost => lost.brightness == brightest)
+      and @faded.all(lost => lost.brightness <= brightest)
+  }
+
+  @faded.map(point => point.brightness).max()
+}
 
 // How faint the tile goes: its faintest point that nothing in the glow outshines. A pinned point
 // that's fainter still doesn't count, since it would make the tile seem deeper than it is.
 pub fn Tile.depth(self) -> Brightness? {
   claim if result is some(depth) {
     @points.any(point => point.brightness == depth) and @faded.all(lost => lost.brightness <= depth)
+  }
+
+  // A point is only below the depth, or in a tile with none, if the glow has a brighter one.
+  claim every point in @points {
+    (result is some(depth) and depth <= point.brightness)
+      or @faded.any(lost => lost.brightness > point.brightness)
   }
 
   cutoff = @brightest_faded()
@@ -36,6 +50,7 @@ pub fn fit(take candidates: List<Point>, limit: Limit) -> Tile {
   proved require pinned_count(candidates) <= limit
   claim is_permutation(result.points + result.faded, old candidates)
   claim result.is_fitted(limit)
+  claim are_brightest_first(result.points) and are_brightest_first(result.faded)
   claim every point in old candidates {
     if point.is_pinned { result.points.has(point) }
   }
@@ -48,6 +63,9 @@ pub fn fit(take candidates: List<Point>, limit: Limit) -> Tile {
       and points.size + room + candidates[at..].count(each => each.is_pinned) == limit
     invariant faded.size == 0 or room == 0
     invariant are_no_brighter(faded, points) and are_no_brighter(candidates[at..], points)
+    invariant are_brightest_first(candidates)
+    invariant are_brightest_first(points) and are_brightest_first(faded)
+    invariant are_ahead_of(points, candidates[at..]) and are_ahead_of(faded, candidates[at..])
 
     if point.is_pinned {
       points.push(point)
@@ -75,4 +93,24 @@ pub spec fn are_no_brighter(faded: [Point], points: [Point]) -> Bool {
   every lost in faded {
     every kept in points { kept.is_pinned or lost.brightness <= kept.brightness }
   }
+}
+
+pub spec fn are_brightest_first(points: [Point]) -> Bool {
+  every j in 0..points.size {
+    every i in 0..j { may_precede(points[i], points[j]) }
+  }
+}
+
+spec fn are_ahead_of(earlier: [Point], later: [Point]) -> Bool {
+  every a in earlier {
+    every b in later { may_precede(a, b) }
+  }
+}
+
+// The brighter point comes first, then the southern one, then the one with the lower right
+// ascension.
+spec fn may_precede(a: Point, b: Point) -> Bool {
+  if a.brightness != b.brightness { return a.brightness > b.brightness }
+  if a.position.dec != b.position.dec { return a.position.dec < b.position.dec }
+  a.position.ra <= b.position.ra
 }
