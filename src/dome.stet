@@ -12,6 +12,15 @@ pub data Need { tile: Size, points: Size }
 
 // The brightness of all the stars together has to fit in an Int.
 pub fn build(stars: [Star], grid: Grid, reach: Reach, limit: Limit) -> Dome {
+  // A sky is only refused if it can't be shown, and then the tiles at fault are named.
+  claim if merging.merge(stars, reach) returns sky {
+    if has_room(sky.points, grid, limit) {
+      succeeds and result.merged == sky and result.grid == grid
+    } else {
+      fails Overfull(overfull) and overfull.lists_tiles_over(limit, sky.points, grid)
+    }
+  }
+
   // All the light is shown, once.
   claim if succeeds {
     result.tiles.sum(tile => light_in(tile)) == stars.sum(star => star.brightness)
@@ -52,8 +61,10 @@ pub fn build(stars: [Star], grid: Grid, reach: Reach, limit: Limit) -> Dome {
 }
 
 fn fit_all(points: [Point], grid: Grid, limit: Limit) -> List<Tile> {
-  claim fails == any index in 0..grid.tiles.size {
-    points_in(index, points, grid).count(point => point.is_pinned) > limit
+  claim if has_room(points, grid, limit) {
+    succeeds
+  } else {
+    fails Overfull(overfull) and overfull.lists_tiles_over(limit, points, grid)
   }
 
   claim if succeeds {
@@ -78,6 +89,10 @@ fn fit_all(points: [Point], grid: Grid, limit: Limit) -> List<Tile> {
   var needs = List<Need>()
   for tile, share in shares {
     invariant needs.is_empty() == every done in shares[..tile] { tiles.pinned_count(done) <= limit }
+    invariant every need in needs { need.points == pinned_in(need.tile, points, grid) > limit }
+    invariant every done in 0..tile {
+      pinned_in(done, points, grid) <= limit or any need in needs { need.tile == done }
+    }
 
     needed = tiles.pinned_count(share)
     if needed > limit { needs.push(Need { tile, points: needed }) }
@@ -128,6 +143,22 @@ fn share_out(points: [Point], grid: Grid) -> List<List<Point>> {
 
 spec fn points_in(tile: Int, points: [Point], grid: Grid) -> [Point] {
   points.filter(point => grid.tile_of(point.position) == tile)
+}
+
+spec fn pinned_in(tile: Int, points: [Point], grid: Grid) -> Int {
+  points_in(tile, points, grid).count(point => point.is_pinned)
+}
+
+spec fn has_room(points: [Point], grid: Grid, limit: Int) -> Bool {
+  every tile in 0..grid.tiles.size { pinned_in(tile, points, grid) <= limit }
+}
+
+// Whether it lists just the tiles that need more than the limit, each with what it needs.
+spec fn Overfull.lists_tiles_over(self, limit: Int, points: [Point], grid: Grid) -> Bool {
+  every need in @tiles { need.points == pinned_in(need.tile, points, grid) > limit }
+    and every tile in 0..grid.tiles.size {
+      pinned_in(tile, points, grid) <= limit or any need in @tiles { need.tile == tile }
+    }
 }
 
 spec fn light_in(tile: Tile) -> Int {
