@@ -34,6 +34,7 @@ pub fn build(stars: [Star], grid: Grid, reach: Reach, limit: Limit) -> Dome {
 
   claim if succeeds {
     merging.close_pairs_merge(stars, result.merged.point_of, reach)
+      and merging.unlinked_stars_stay_apart(stars, result.merged.point_of, reach)
   }
 
   // Each tile has just the points in its part of the sky, and shows no more than it can.

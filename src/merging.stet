@@ -32,6 +32,7 @@ pub fn merge(stars: [Star], reach: Reach) -> Merged {
   claim have_their_pins(stars, result.points, result.point_of)
   claim result.points.sum(point => point.brightness) == stars.sum(star => star.brightness)
   claim close_pairs_merge(stars, result.point_of, reach)
+  claim unlinked_stars_stay_apart(stars, result.point_of, reach)
 
   groups = neighbors.find_groups(stars.map(star => Place.of(star.position)), reach)
   var points = List<Point>(), point_of = List<Size>()
@@ -39,6 +40,9 @@ pub fn merge(stars: [Star], reach: Reach) -> Merged {
     invariant point_of.size == index
     invariant points.sum(point => point.brightness) == stars[..index].sum(each => each.brightness)
     invariant every done in 0..index { point_of[done] == point_of[groups[done]] }
+    invariant every done in 0..index {
+      groups[points[point_of[done]].brightest_star] == groups[done]
+    }
 
     if groups[index] == index {
       id = points.size
@@ -117,6 +121,31 @@ pub spec fn close_pairs_merge(stars: [Star], point_of: [Size], reach: Int) -> Bo
   point_of.size == stars.size and every i, a in stars {
     every j, b in stars {
       if are_close(Place.of(a.position), Place.of(b.position), reach) { point_of[i] == point_of[j] }
+    }
+  }
+}
+
+// Two stars are linked by a chain of close pairs unless some island holds just one of them. So this
+// says that stars only share a point if such a chain links them.
+pub spec fn unlinked_stars_stay_apart(stars: [Star], point_of: [Size], reach: Int) -> Bool {
+  every island: Set<Size> {
+    if is_island(island, stars, reach) {
+      every i, a in point_of {
+        every j, b in point_of {
+          if island.has(i) and not island.has(j) { a != b }
+        }
+      }
+    }
+  }
+}
+
+// Whether no star in the set is close to one outside it. The set holds indexes.
+pub spec fn is_island(island: Set<Size>, stars: [Star], reach: Int) -> Bool {
+  every i, a in stars {
+    every j, b in stars {
+      if are_close(Place.of(a.position), Place.of(b.position), reach) {
+        island.has(i) == island.has(j)
+      }
     }
   }
 }

@@ -14,14 +14,36 @@ pub fn find_groups(places: [Place], reach: Reach) -> List<Size> {
   }
 
   claim every i, first in result { first <= i and result[first] == first }
+  claim every island: Set<Size> {
+    if is_cut_off(island, places, reach) {
+      every i, first in result { island.has(i) == island.has(first) }
+    }
+  }
 
   if places.is_empty() { return [] }
 
   var entries = List.filled_by(places.size, index => Entry { index, place: places[index] })
   root = tree.arrange(edit entries)
+  prove every entry in entries {
+    entry.index < places.size and places[entry.index] == entry.place
+  }
+
+  prove every island: Set<Size> {
+    if is_cut_off(island, places, reach) { no_pair_crosses(island, entries, entries, reach) }
+  }
+
   var groups = UnionFind.new()
   link_within(edit groups, root, entries, reach)
   groups.labels(places.size)
+}
+
+// Whether no place in the set is close to one outside it. The set holds indexes.
+pub spec fn is_cut_off(island: Set<Size>, places: [Place], reach: Int) -> Bool {
+  every i, a in places {
+    every j, b in places {
+      if are_close(a, b, reach) { island.has(i) == island.has(j) }
+    }
+  }
 }
 
 spec fn are_together(groups: UnionFind, a: Int, b: Int) -> Bool {
@@ -45,10 +67,42 @@ spec fn keeps_links(earlier: UnionFind, later: UnionFind) -> Bool {
   }
 }
 
+spec fn no_pair_crosses(island: Set<Size>, these: [Entry], those: [Entry], reach: Int) -> Bool {
+  every a in these {
+    every b in those {
+      if are_close(a.place, b.place, reach) { island.has(a.index) == island.has(b.index) }
+    }
+  }
+}
+
+spec fn no_group_crosses(island: Set<Size>, groups: UnionFind) -> Bool {
+  every a: Size {
+    every b: Size {
+      if are_together(groups, a, b) { island.has(a) == island.has(b) }
+    }
+  }
+}
+
+// Whether the new links all come from close pairs that have one entry in each list.
+spec fn adds_only_close_links(
+  earlier: UnionFind,
+  later: UnionFind,
+  these: [Entry],
+  those: [Entry],
+  reach: Int,
+) -> Bool {
+  every island: Set<Size> {
+    if no_group_crosses(island, earlier) and no_pair_crosses(island, these, those, reach) {
+      no_group_crosses(island, later)
+    }
+  }
+}
+
 fn link_within(edit groups: UnionFind, node: Node, entries: [Entry], reach: Reach) {
   proved require node.describes(entries)
   claim keeps_links(old groups, groups)
   claim are_linked(groups, entries, entries, reach)
+  claim adds_only_close_links(old groups, groups, entries, entries, reach)
 
   halves = node.halves else return link_each_pair(edit groups, entries, entries, reach)
   (first, second) = (entries[..halves.middle], entries[halves.middle..])
@@ -69,6 +123,7 @@ fn link_across(
   proved require are_linked(groups, these, these, reach) and are_linked(groups, those, those, reach)
   claim keeps_links(old groups, groups)
   claim are_linked(groups, these, those, reach)
+  claim adds_only_close_links(old groups, groups, these, those, reach)
 
   if this.extent.is_far_from(that.extent, reach) { return }
 
@@ -95,11 +150,13 @@ fn link_across(
 fn link_each_pair(edit groups: UnionFind, these: [Entry], those: [Entry], reach: Reach) {
   claim keeps_links(old groups, groups)
   claim are_linked(groups, these, those, reach)
+  claim adds_only_close_links(old groups, groups, these, those, reach)
 
   for i, a in these {
     for j, b in those {
       invariant keeps_links(old groups, groups) and are_linked(groups, these[..i], those, reach)
       invariant are_linked(groups, [a], those[..j], reach)
+      invariant adds_only_close_links(old groups, groups, these, those, reach)
 
       if a.place.is_close_to(b.place, reach) { _ = groups.union(a.index, b.index) }
     }
