@@ -4,7 +4,17 @@ import ./merging { Merged, Point, Star }
 import ./space { Reach }
 import ./tiles { Limit, Tile }
 
-pub data Dome { grid: Grid, merged: Merged, tiles: List<Tile> }
+pub type Dome {
+  pub readonly grid: Grid,
+  pub readonly merged: Merged,
+  pub readonly tiles: List<Tile>,
+}
+  claim @tiles.size == @grid.tiles.size
+  claim every id, point in @merged.points { point.id == id }
+  claim every id in @merged.point_of { id < @merged.points.size }
+
+  // A tile only draws points from its own part of the sky, and draws none of them twice.
+  claim every index, tile in @tiles { draws_its_own(index, tile, @merged.points, @grid) }
 
 // The tiles in which labels and lines need more points than the limit.
 pub data Overfull { tiles: List<Need> }
@@ -58,6 +68,10 @@ pub fn build(stars: [Star], grid: Grid, reach: Reach, limit: Limit) -> Dome {
 
   merged = merging.merge(stars, reach)
   fitted = fit_all(merged.points, grid, limit)
+  prove every index, tile in fitted { draws_its_own(index, tile, merged.points, grid) } by {
+    share_is_its_own(index, tile, merged.points, grid)
+  }
+
   Dome { grid, merged, tiles: fitted }
 }
 
@@ -170,3 +184,22 @@ spec fn is_drawn(point: Point, fitted: [Tile], grid: Grid) -> Bool {
   tile = grid.tile_of(point.position)
   tile < fitted.size and fitted[tile].points.has(point)
 }
+
+spec fn draws_its_own(index: Int, tile: Tile, points: [Point], grid: Grid) -> Bool {
+  tile.points.all_distinct(point => point.id) and every point in tile.points {
+    point.id < points.size and points[point.id] == point and grid.tile_of(point.position) == index
+  }
+}
+
+proof fn share_is_its_own(index: Int, tile: Tile, points: [Point], grid: Grid) {
+  require every id, point in points { point.id == id }
+  require is_permutation(tile.points + tile.faded, points_in(index, points, grid))
+  claim draws_its_own(index, tile, points, grid)
+
+  prove points.all_distinct(point => point.id)
+  prove points_in(index, points, grid).all_distinct(point => point.id)
+
+  permutation_distinct(tile.points + tile.faded, points_in(index, points, grid), point => point.id)
+}
+
+pub spec fn Dome.draws(self, point: Point) -> Bool { is_drawn(point, @tiles, @grid) }
