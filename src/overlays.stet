@@ -18,18 +18,54 @@ fn Kind.star_columns(self) -> List<Text> {
 
 // A cell that names a star. `star` is its index in the catalog.
 pub data Reference { column: Size, star: Size }
-pub data Row { cells: List<Text>, references: List<Reference> }
+
+pub type Row { pub readonly cells: List<Text>, pub readonly references: List<Reference> }
+  claim every reference in @references { reference.column < @cells.size }
+  claim @references.all_distinct(reference => reference.column)
+
 pub data Overlay { kind: Kind, header: List<Text>, rows: List<Row> }
 
 pub fn read(kind: Kind, path: Path, ids: Set<Text>) -> Overlay {
+  claim if succeeds {
+    result.kind == kind and every row in result.rows { row.matches(kind, result.header, ids) }
+  }
+
   var sheet = sheets.open(path), rows = List<Row>()
+  header = copy sheet.header()
   columns = kind.star_columns().map(name => sheet.column(name))
   while sheet.next() {
+    invariant every row in rows { row.matches(kind, header, ids) }
+
     references = columns.map(column => Reference { column, star: star_in(sheet, column, ids) })
     rows.push(Row { cells: sheet.row(), references })
   }
 
-  Overlay { kind, header: sheet.header(), rows }
+  Overlay { kind, header, rows }
+}
+
+// Whether the row has just the references that its kind should have.
+spec fn Row.matches(self, kind: Kind, header: [Text], ids: Set<Text>) -> Bool {
+  match kind {
+    :labels => @references is [star] and @refers(star, "star", header, ids)
+    :lines => @references is [from, to]
+      and @refers(from, "from", header, ids)
+      and @refers(to, "to", header, ids)
+  }
+}
+
+// Whether the reference is to the star whose id is in the column with this heading.
+spec fn Row.refers(
+  self,
+  reference: Reference,
+  heading: Str,
+  header: [Text],
+  ids: Set<Text>,
+) -> Bool {
+  reference.column < header.size
+    and header[reference.column].trim() == heading
+    and reference.column < @cells.size
+    and reference.star < ids.size
+    and ids.key_at(reference.star) == @cells[reference.column].trim()
 }
 
 fn star_in(sheet: Sheet, column: Size, ids: Set<Text>) -> Size {
