@@ -69,6 +69,10 @@ fn run(options: Options) {
 }
 
 fn read_overlays(options: Options, ids: Set<Text>) -> List<Overlay> {
+  claim if succeeds {
+    every overlay in result { overlay.is_within(ids.size) }
+  }
+
   var found = List<Overlay>()
   if options.labels is some(file) { found.push(overlays.read(:labels, file.path(), ids)) }
   if options.lines is some(file) { found.push(overlays.read(:lines, file.path(), ids)) }

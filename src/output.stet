@@ -12,6 +12,8 @@ const chunk_bytes = 1 << 16
 
 // The folder appears whole or not at all. It may replace an empty folder, but nothing else.
 pub fn save(folder: Path, dome: Dome, ids: Set<Text>, overlays: [Overlay], report: Str) {
+  proved require every overlay in overlays { overlay.is_drawn_in(dome) }
+
   numbers = Numbers(dome)
   options = system.TreeOptions {
     max_total_bytes: Size.largest(),
@@ -25,7 +27,7 @@ pub fn save(folder: Path, dome: Dome, ids: Set<Text>, overlays: [Overlay], repor
     for index, tile in dome.tiles { add_tile(edit tree, "tiles/{index}.csv", tile, numbers) }
     add_sources(edit tree, dome, ids, numbers)
     for overlay in overlays {
-      rows = overlay.rewritten(dome.merged, numbers)
+      rows = overlay.rewritten(dome, numbers)
       add_csv(edit tree, overlay.kind.file_name, overlay.header, rows.size, row => rows[row])
     }
 

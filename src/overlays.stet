@@ -1,5 +1,6 @@
 // Labels and constellation lines. Both are sheets in which some columns name stars. The other
 // columns, such as a label's text or a line's color, belong to the dome, and are passed on.
+import ./dome { Dome }
 import ./merging { Merged, Star }
 import ./numbering { Numbers }
 import ./sheets { Sheet }
@@ -29,6 +30,8 @@ pub fn read(kind: Kind, path: Path, ids: Set<Text>) -> Overlay {
   claim if succeeds {
     result.kind == kind and every row in result.rows { row.matches(kind, result.header, ids) }
   }
+
+  claim if succeeds { result.is_within(ids.size) }
 
   var sheet = sheets.open(path), rows = List<Row>()
   header = copy sheet.header()
@@ -87,6 +90,12 @@ pub fn pin(edit stars: [Star], overlays: [Overlay]) {
   for index in 0..stars.size { stars[index].is_pinned = used.has(index) }
 }
 
+pub spec fn Overlay.is_within(self, star_count: Int) -> Bool {
+  every row in @rows {
+    every reference in row.references { reference.star < star_count }
+  }
+}
+
 spec fn Overlay.names(self, star: Int) -> Bool {
   any row in @rows {
     any reference in row.references { reference.star == star }
@@ -105,13 +114,65 @@ pub fn Row.is_collapsed(self, merged: Merged) -> Bool {
 }
 
 // Returns the rows that the dome gets, with a new star number in place of each id.
-pub fn Overlay.rewritten(self, merged: Merged, numbers: Numbers) -> List<List<Text>> {
-  @rows.filter(row => not row.is_collapsed(merged)).map(row => {
-    var cells = copy row.cells
-    for reference in row.references {
-      cells[reference.column] = "{numbers.of_drawn(merged.point_for(reference.star))}"
+pub fn Overlay.rewritten(self, dome: Dome, numbers: Numbers) -> List<List<Text>> {
+  proved require numbers.are_for(dome) and @is_drawn_in(dome)
+
+  spec kept = @rows.filter(row => not row.has_ends_at_one_point(dome.merged.point_of))
+  claim result.size == kept.size
+    and every index, row in kept { row.is_written_as(result[index], dome) }
+
+  @rows.filter(row => not row.is_collapsed(dome.merged)).map(row => row.rewritten(dome, numbers))
+}
+
+fn Row.rewritten(self, dome: Dome, numbers: Numbers) -> List<Text> {
+  proved require numbers.are_for(dome) and @is_drawn_in(dome)
+  claim @is_written_as(result, dome)
+
+  var cells = copy @cells
+  for at, reference in @references {
+    invariant cells.size == @cells.size
+    invariant every done in @references[..at] { leads_to(cells[done.column], done.star, dome) }
+    invariant every column, cell in @cells {
+      cells[column] == cell or any done in @references { done.column == column }
     }
 
-    cells
-  })
+    cells[reference.column] = "{numbers.of_drawn(dome.merged.point_for(reference.star))}"
+  }
+
+  cells
+}
+
+// Whether each star that it names is part of a point that's drawn.
+pub spec fn Overlay.is_drawn_in(self, dome: Dome) -> Bool {
+  every row in @rows { row.is_drawn_in(dome) }
+}
+
+spec fn Row.is_drawn_in(self, dome: Dome) -> Bool {
+  every reference in @references {
+    reference.star < dome.merged.point_of.size
+      and dome.draws(dome.merged.points[dome.merged.point_of[reference.star]])
+  }
+}
+
+spec fn Row.has_ends_at_one_point(self, point_of: [Size]) -> Bool {
+  @references.size == 2 and point_of.get(@references[0].star) == point_of.get(@references[1].star)
+}
+
+// Whether each cell that named a star now leads to it, and the others are as they were.
+spec fn Row.is_written_as(self, cells: [Text], dome: Dome) -> Bool {
+  cells.size == @cells.size
+    and every reference in @references { leads_to(cells[reference.column], reference.star, dome) }
+    and every column, cell in @cells {
+      cells[column] == cell or any reference in @references { reference.column == column }
+    }
+}
+
+// Whether the cell has the number of a tile's row, and the point in that row holds the star.
+spec fn leads_to(cell: Str, star: Size, dome: Dome) -> Bool {
+  any index, tile in dome.tiles {
+    any row, point in tile.points {
+      dome.merged.point_of.get(star) == point.id
+        and cell == signed_decimal(numbering.number_at(dome.tiles, index, row))
+    }
+  }
 }
