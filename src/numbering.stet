@@ -42,6 +42,16 @@ pub spec fn number_at(tiles: [Tile], tile: Int, row: Int) -> Int {
   1 + tiles[..tile].sum(earlier => earlier.points.size) + row
 }
 
+// Whether the cell has the number of a tile's row, and the point in that row holds the star.
+pub spec fn leads_to(cell: Str, star: Size, dome: Dome) -> Bool {
+  any index, tile in dome.tiles {
+    any row, point in tile.points {
+      dome.merged.point_of.get(star) == point.id
+        and cell == signed_decimal(number_at(dome.tiles, index, row))
+    }
+  }
+}
+
 // Whether each point that's drawn has the number of its row, and the others have none.
 pub spec fn Numbers.are_for(self, dome: Dome) -> Bool {
   are_given(@by_point, dome, dome.tiles.size)

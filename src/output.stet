@@ -3,10 +3,9 @@ import csv
 import file_trees { TreeWriter }
 import system
 import ./dome { Dome }
-import ./numbering { Numbers }
+import ./numbering { Numbers, leads_to, number_at }
 import ./overlays { Overlay }
 import ./sky { degrees_text }
-import ./tiles { Tile }
 
 const chunk_bytes = 1 << 16
 
@@ -24,7 +23,7 @@ pub fn save(folder: Path, dome: Dome, ids: Set<Text>, overlays: [Overlay], repor
   file_trees.save_tree_with(folder, options, (edit tree) => {
     add_index(edit tree, dome, numbers)
     tree.add_folder("tiles")
-    for index, tile in dome.tiles { add_tile(edit tree, "tiles/{index}.csv", tile, numbers) }
+    for index in 0..dome.tiles.size { add_tile(edit tree, dome, index, numbers) }
     add_sources(edit tree, dome, ids, numbers)
     for overlay in overlays {
       rows = overlay.rewritten(dome, numbers)
@@ -36,42 +35,89 @@ pub fn save(folder: Path, dome: Dome, ids: Set<Text>, overlays: [Overlay], repor
 }
 
 fn add_index(edit tree: TreeWriter, dome: Dome, numbers: Numbers) {
+  proved require numbers.are_for(dome)
+
   header: List<Text> = [
     "tile", "ra_from", "ra_to", "dec_from", "dec_to", "first_star", "stars", "glow",
   ]
-  add_csv(edit tree, "tiles.csv", header, dome.tiles.size, index => {
-    (tile, bounds) = (dome.tiles[index], dome.grid.tiles[index])
-    [
-      "{index}",
-      degrees_text(bounds.ra_from),
-      degrees_text(bounds.ra_to),
-      degrees_text(bounds.dec_from),
-      degrees_text(bounds.dec_to),
-      if tile.points.first() is some(first) { "{numbers.of_drawn(first)}" } else { "" },
-      "{tile.points.size}",
-      "{tile.glow()}",
-    ]
-  })
+  add_csv(edit tree, "tiles.csv", header, dome.tiles.size, index => index_row(dome, index, numbers))
 }
 
-fn add_tile(edit tree: TreeWriter, name: Str, tile: Tile, numbers: Numbers) {
-  add_csv(edit tree, name, ["star", "ra", "dec", "brightness"], tile.points.size, row => {
-    point = tile.points[row]
-    (ra, dec) = (degrees_text(point.position.ra), degrees_text(point.position.dec))
-    ["{numbers.of_drawn(point)}", ra, dec, "{point.brightness}"]
-  })
+fn index_row(dome: Dome, index: Size, numbers: Numbers) -> List<Text> {
+  proved require numbers.are_for(dome)
+
+  spec listed = dome.tiles[index]
+  claim result is [name, _, _, _, _, first_star, stars, glow]
+    and name == signed_decimal(index)
+    and (listed.points.is_empty() or first_star == signed_decimal(number_at(dome.tiles, index, 0)))
+    and stars == signed_decimal(listed.points.size)
+    and glow == signed_decimal(listed.faded.sum(point => point.brightness))
+
+  (tile, bounds) = (dome.tiles[index], dome.grid.tiles[index])
+  [
+    "{index}",
+    degrees_text(bounds.ra_from),
+    degrees_text(bounds.ra_to),
+    degrees_text(bounds.dec_from),
+    degrees_text(bounds.dec_to),
+    if tile.points.first() is some(first) { "{numbers.of_drawn(first)}" } else { "" },
+    "{tile.points.size}",
+    "{tile.glow()}",
+  ]
+}
+
+fn add_tile(edit tree: TreeWriter, dome: Dome, index: Size, numbers: Numbers) {
+  proved require numbers.are_for(dome)
+
+  header: List<Text> = ["star", "ra", "dec", "brightness"]
+  add_csv(
+    edit tree,
+    "tiles/{index}.csv",
+    header,
+    dome.tiles[index].points.size,
+    row => point_row(dome, index, row, numbers),
+  )
+}
+
+fn point_row(dome: Dome, index: Size, row: Size, numbers: Numbers) -> List<Text> {
+  proved require numbers.are_for(dome)
+  claim result is [star, _, _, brightness]
+    and star == signed_decimal(number_at(dome.tiles, index, row))
+    and brightness == signed_decimal(dome.tiles[index].points[row].brightness)
+
+  point = dome.tiles[index].points[row]
+  (ra, dec) = (degrees_text(point.position.ra), degrees_text(point.position.dec))
+  ["{numbers.of_drawn(point)}", ra, dec, "{point.brightness}"]
 }
 
 // Says where each source star's light went. A star with no number is in its tile's glow.
 fn add_sources(edit tree: TreeWriter, dome: Dome, ids: Set<Text>, numbers: Numbers) {
-  add_csv(edit tree, "sources.csv", ["id", "tile", "star"], ids.size, row => {
-    point = dome.merged.point_for(row)
-    [
-      ids.key_at(row),
-      "{dome.grid.tile_of(point.position)}",
-      if numbers.find(point) is some(number) { "{number}" } else { "" },
-    ]
-  })
+  proved require numbers.are_for(dome)
+
+  add_csv(
+    edit tree,
+    "sources.csv",
+    ["id", "tile", "star"],
+    ids.size,
+    star => source_row(dome, ids, star, numbers),
+  )
+}
+
+fn source_row(dome: Dome, ids: Set<Text>, star: Size, numbers: Numbers) -> List<Text> {
+  proved require numbers.are_for(dome)
+  claim result is [_, _, number]
+    and if dome.draws(dome.merged.point_for(star)) {
+      leads_to(number, star, dome)
+    } else {
+      number.is_empty()
+    }
+
+  point = dome.merged.point_for(star)
+  [
+    ids.key_at(star),
+    "{dome.grid.tile_of(point.position)}",
+    if numbers.find(point) is some(number) { "{number}" } else { "" },
+  ]
 }
 
 fn add_csv(

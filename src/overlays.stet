@@ -2,7 +2,7 @@
 // columns, such as a label's text or a line's color, belong to the dome, and are passed on.
 import ./dome { Dome }
 import ./merging { Merged, Star }
-import ./numbering { Numbers }
+import ./numbering { Numbers, leads_to }
 import ./sheets { Sheet }
 
 pub table Kind | file_name: Str {
@@ -165,14 +165,4 @@ spec fn Row.is_written_as(self, cells: [Text], dome: Dome) -> Bool {
     and every column, cell in @cells {
       cells[column] == cell or any reference in @references { reference.column == column }
     }
-}
-
-// Whether the cell has the number of a tile's row, and the point in that row holds the star.
-spec fn leads_to(cell: Str, star: Size, dome: Dome) -> Bool {
-  any index, tile in dome.tiles {
-    any row, point in tile.points {
-      dome.merged.point_of.get(star) == point.id
-        and cell == signed_decimal(numbering.number_at(dome.tiles, index, row))
-    }
-  }
 }
