@@ -1,6 +1,7 @@
 // The command: it reads the inputs, builds the dome's sky, and saves it.
 import cli
 import error
+import file_trees
 import io
 import printf
 import system
@@ -15,6 +16,18 @@ import ./sheets { BadInput }
 import ./sky
 import ./space { Separation }
 import ./tiles { Limit }
+
+// Files are only written as one new folder, which never replaces one that holds anything.
+claim never uses files except [
+  files.read,
+  file_trees.save_tree_with,
+  file_trees.TreeWriter.add_file,
+  file_trees.TreeWriter.add_folder,
+]
+
+claim before file_trees.save_tree_with(_, options, _) {
+  options.durable and not options.replace_target
+}
 
 // Fits a star catalog into a planetarium's sky tiles.
 data Options {
@@ -43,6 +56,24 @@ type Epoch = F64 where 0.0 <= it < 10_000.0, "has to be a year from 0 to 9999"
 data OutputTaken {}
 
 fn run(options: Options) {
+  // The sky is built from all the catalog's stars, as the options say, and only what's used is
+  // pinned.
+  claim before dome.build(stars, grid, reach, limit) {
+    limit == options.limit
+      and reach == space.reach_of(options.separation)
+      and any Grid.new(bands) returned cut { bands == options.bands and grid == cut }
+      and any catalog.read(_, _) returned listed {
+        any read_overlays(_, _) returned used { overlays.are_pinned_for(used, listed.stars, stars) }
+      }
+  }
+
+  claim before output.save(_, saved, _, written, _) {
+    any dome.build(_, _, _, _) returned whole { saved == whole }
+      and any read_overlays(_, _) returned used { written == used }
+  }
+
+  claim if succeeds { output.save returned _ }
+
   // Saving would refuse too, but only after all the work.
   if is_taken(options.out.path()) { fail OutputTaken {} }
 
@@ -71,6 +102,11 @@ fn run(options: Options) {
 fn read_overlays(options: Options, ids: Set<Text>) -> List<Overlay> {
   claim if succeeds {
     every overlay in result { overlay.is_within(ids.size) }
+  }
+
+  claim if succeeds {
+    result.any(overlay => overlay.kind is :labels) == (options.labels is not none)
+      and result.any(overlay => overlay.kind is :lines) == (options.lines is not none)
   }
 
   var found = List<Overlay>()

@@ -78,9 +78,7 @@ fn star_in(sheet: Sheet, column: Size, ids: Set<Text>) -> Size {
 
 // Pins the stars that the overlays use, so that they can't become glow.
 pub fn pin(edit stars: [Star], overlays: [Overlay]) {
-  claim every index, star in stars {
-    star == Star { ..(old stars)[index], is_pinned: overlays.any(overlay => overlay.names(index)) }
-  }
+  claim are_pinned_for(overlays, old stars, stars)
 
   used = Set.of(overlays.flat_map(overlay => overlay.stars()))
   prove every star: Size {
@@ -88,6 +86,13 @@ pub fn pin(edit stars: [Star], overlays: [Overlay]) {
   }
 
   for index in 0..stars.size { stars[index].is_pinned = used.has(index) }
+}
+
+// Whether these are the listed stars, with pins on just those that the overlays name.
+pub spec fn are_pinned_for(overlays: [Overlay], listed: [Star], stars: [Star]) -> Bool {
+  stars.size == listed.size and every index, star in stars {
+    star == Star { ..listed[index], is_pinned: overlays.any(overlay => overlay.names(index)) }
+  }
 }
 
 pub spec fn Overlay.is_within(self, star_count: Int) -> Bool {
