@@ -1,72 +1,197 @@
 // Compares the whole command with a slow, plain model of the spec, which shares no code with it.
 // The stars are crowded around the poles and the tiles' corners, where mistakes are likeliest.
+import math { pi }
 import random
 import server/scenarios { read_file, run_command }
 import ./main
 
-const separation_arcseconds = 50
-
 // Places are in ten-thousandths of a degree.
 const degree = 10_000
 
-// With two bands, the tiles' edges are at the equator, and at right ascensions of 0, 120 and 240.
-const tile_count = 6
+data Place { ra: Int, dec: Int }
 
-// The star is listed `drift` to the south of where it is on the show's date.
-data Star { id: Int, ra: Int, dec: Int, drift: Int, brightness: Int }
-data Point { stars: List<Star>, leader: Star, brightness: Int, is_pinned: Bool }
+// The command's options. The separation is in arcseconds.
+data Show { year: Int, month: Int, day: Int, epoch: F64, bands: Int, separation: F64, limit: Int }
+
+// The model chooses where a star is on the show's date, and works back to the motion that takes it
+// there. So it can put a moving star exactly on an edge, or on another star.
+data Star { id: Int, listed: Place, place: Place, brightness: Int }
+data Point { stars: List<Star>, place: Place, brightness: Int, is_pinned: Bool }
+
+// A tile's place in the grid: its band, and its column among that band's `columns`.
+data Cell { band: Int, column: Int, columns: Int }
+data Tile { cell: Cell, drawn: List<Point>, faded: List<Point> }
 
 fn degrees(angle: Int) -> F64 { F64(angle) / F64(degree) }
+fn radians(angle: Int) -> F64 { degrees(angle).to_radians() }
+fn pick<T: Copy>(edit rng: random.Rng, choices: [T]) -> T { choices[rng.below(choices.size)] }
 
-fn random_star(edit rng: random.Rng, id: Int) -> Star {
-  brightness = rng.below(6)
-  if rng.chance(0.4) {
-    dec = (90 * degree - rng.between(1, 500)) * if rng.chance(0.5) { 1 } else { -1 }
-    return Star { id, ra: rng.below(360 * degree), dec, drift: 0, brightness }
+fn random_show(edit rng: random.Rng) -> Show {
+  epoch_year = rng.between(1950, 2030)
+  years_on = pick(edit rng, [
+    rng.between(2, 50),
+    rng.between(-50, -2),
+    rng.between(-1900, -2),
+    rng.between(2, 7900),
+  ])
+  Show {
+    year: epoch_year + years_on,
+    month: rng.between(1, 12),
+    day: rng.between(1, 28),
+    epoch: F64(epoch_year) + 0.25 * F64(rng.below(4)),
+    bands: rng.between(1, 9),
+
+    // With the half, no two places are exactly this far apart, which the model couldn't measure.
+    // space.tests has that case.
+    separation: pick(edit rng, [
+      0.0,
+      0.5,
+      F64(rng.below(100)) + 0.5,
+      50.5,
+      F64(rng.below(100_000)) + 0.5,
+    ]),
+    limit: rng.between(1, 8),
   }
-
-  ra = (rng.below(2) * 120 * degree + rng.between(-400, 400)).floor_mod(360 * degree)
-  Star { id, ra, dec: rng.between(-400, 400), drift: rng.between(-300, 300), brightness }
 }
 
-// The show is ten years after the epoch, so a ten-thousandth of a degree is 36 milliarcseconds a
-// year.
-fn catalog_row(star: Star) -> Text {
-  "s{star.id},{degrees(star.ra)},{degrees(star.dec - star.drift)},0,{36 * star.drift},{star.brightness}\n"
+// A pole or a tile's corner.
+fn random_center(edit rng: random.Rng, bands: Int) -> Place {
+  if rng.chance(0.4) {
+    return Place { ra: 0, dec: pick(edit rng, [90, -90]) * degree }
+  }
+
+  cell = pick(edit rng, cells_of(bands))
+  Place {
+    ra: 360 * degree * cell.column / cell.columns,
+    dec: 180 * degree * cell.band / bands - 90 * degree,
+  }
+}
+
+fn random_place_near(edit rng: random.Rng, center: Place, spread: Int) -> Place {
+  is_polar = center.dec.abs() + spread >= 90 * degree
+  ra = if is_polar { rng.below(360 * degree) } else { center.ra + rng.between(-spread, spread) }
+  Place {
+    ra: ra.floor_mod(360 * degree),
+    dec: rng.between(max(center.dec - spread, -90 * degree), min(center.dec + spread, 90 * degree)),
+  }
+}
+
+fn random_stars(edit rng: random.Rng, show: Show) -> List<Star> {
+  centers = List.filled_by(rng.between(1, 4), _ => random_center(edit rng, show.bands))
+  spread = (show.separation / 0.36).to_int_clamped(1, 90 * degree) * rng.between(1, 5)
+  brightest = pick(edit rng, [5, 5, 1_000_000_000_000])
+
+  List.filled_by(rng.between(1, 80), id => {
+    place = random_place_near(edit rng, pick(edit rng, centers), spread)
+
+    // A star that arrived exactly at a pole could have any right ascension.
+    is_still = place.dec.abs() == 90 * degree or rng.chance(0.2)
+    listed = if is_still {
+      place
+    } else {
+      random_place_near(edit rng, place, pick(edit rng, [300, degree]))
+    }
+
+    Star { id, listed, place, brightness: rng.between(0, brightest) }
+  })
+}
+
+// Julian years from the epoch to the show, by way of Fliegel and Van Flandern's day number.
+fn Show.years(self) -> F64 {
+  early = (@month - 14) / 12
+  day_number = 1461 * (@year + 4800 + early) / 4
+    + 367 * (@month - 2 - 12 * early) / 12
+    - 3 * ((@year + 4900 + early) / 100) / 4
+    + @day
+    - 32075
+  (F64(day_number - 2_451_545) - 0.5 - (@epoch - 2000.0) * 365.25) / 365.25
+}
+
+fn Show.options(self) -> Text {
+  date = "{@year.zero_pad(4)}-{@month.zero_pad(2)}-{@day.zero_pad(2)}"
+  "--date {date} --epoch {@epoch} --bands {@bands} --limit {@limit} --separation {@separation}"
+}
+
+// The motion is the star's place on the plane that touches the sky where it's listed, which is what
+// the gnomonic projection gives.
+fn catalog_row(star: Star, years: F64) -> Text {
+  (from, to, turn) =
+    (radians(star.listed.dec), radians(star.place.dec), radians(star.place.ra - star.listed.ra))
+  along = from.sin() * to.sin() + from.cos() * to.cos() * turn.cos()
+  east = to.cos() * turn.sin() / along
+  north = (from.cos() * to.sin() - from.sin() * to.cos() * turn.cos()) / along
+  motion = [east, north].map(angle => "{angle.to_degrees() * 3_600_000.0 / years}").join(",")
+  "s{star.id},{degrees(star.listed.ra)},{degrees(star.listed.dec)},{motion},{star.brightness}\n"
 }
 
 // The haversine formula.
-fn are_close(a: Star, b: Star) -> Bool {
-  (dec_a, dec_b) = (degrees(a.dec).to_radians(), degrees(b.dec).to_radians())
-  across = (degrees(a.ra - b.ra).to_radians() / 2.0).sin().powi(2) * dec_a.cos() * dec_b.cos()
-  along = ((dec_a - dec_b) / 2.0).sin().powi(2)
-  2.0 * (across + along).sqrt().asin().to_degrees() * 3600.0 <= F64(separation_arcseconds)
+fn arcseconds_between(a: Place, b: Place) -> F64 {
+  across = (radians(a.ra - b.ra) / 2.0).sin().powi(2) * radians(a.dec).cos() * radians(b.dec).cos()
+  along = (radians(a.dec - b.dec) / 2.0).sin().powi(2)
+  2.0 * min(across + along, 1.0).sqrt().asin().to_degrees() * 3600.0
 }
 
-fn points_of(stars: [Star], pinned: [Int]) -> List<Point> {
+// In floating point, two stars that are both at a pole aren't quite 0 apart.
+fn is_near(star: Star, group: [Star], separation: F64) -> Bool {
+  group.any(other => arcseconds_between(star.place, other.place) <= max(separation, 1e-9))
+}
+
+fn points_of(stars: [Star], pinned: [Int], separation: F64) -> List<Point> {
   var groups = List<List<Star>>()
   for star in stars {
-    joined =
-      groups.filter(group => group.any(other => are_close(star, other))).flat_map(group => group)
-    groups.retain(group => not group.any(other => are_close(star, other)))
+    joined = groups.filter(group => is_near(star, group, separation)).flat_map(group => group)
+    groups.retain(group => not is_near(star, group, separation))
     groups.push(joined + [star])
   }
 
   groups.map(group => Point {
     stars: group,
-    leader: group.sorted_by(star => (-star.brightness, star.dec, star.ra))[0],
+    place: group.sorted_by(star => (-star.brightness, star.place.dec, star.place.ra))[0].place,
     brightness: group.sum(star => star.brightness),
     is_pinned: group.any(star => pinned.has(star.id)),
   })
 }
 
-fn tile_of(star: Star) -> Int {
-  star.ra / (120 * degree) + if star.dec < 0 { 0 } else { 3 }
+// Each band has as many tiles as there's room for squares of its height.
+fn cells_of(bands: Int) -> List<Cell> {
+  var cells = List<Cell>()
+  for band in 0..bands {
+    height = pi / F64(bands)
+    area = 4.0 * pi * (height / 2.0).sin() * (height * (F64(band) + 0.5)).sin()
+    columns = (area / (height * height)).round().to_int() else panic("that's a small number")
+    for column in 0..columns { cells.push(Cell { band, column, columns }) }
+  }
+
+  cells
+}
+
+fn Cell.holds(self, place: Place, bands: Int) -> Bool {
+  from_south = min(place.dec + 90 * degree, 180 * degree - 1)
+  180 * degree * @band <= from_south * bands < 180 * degree * (@band + 1)
+    and 360 * degree * @column <= place.ra * @columns < 360 * degree * (@column + 1)
+}
+
+// The edges in degrees, each rounded up to a ten-millionth: west, east, south and north.
+fn Cell.edges(self, bands: Int) -> List<F64> {
+  across = [@column, @column + 1].map(piece => (3_600_000_000 * piece).ceil_div(@columns))
+  up = [@band, @band + 1].map(piece => (1_800_000_000 * piece).ceil_div(bands) - 900_000_000)
+  (across + up).map(edge => F64(edge) / 1e7)
 }
 
 fn brightest_first(points: [Point]) -> List<Point> {
-  points.sorted_by(point => (-point.brightness, point.leader.dec, point.leader.ra))
+  points.sorted_by(point => (-point.brightness, point.place.dec, point.place.ra))
 }
+
+fn tiles_of(points: [Point], show: Show) -> List<Tile> {
+  cells_of(show.bands).map(cell => {
+    here = brightest_first(points.filter(point => cell.holds(point.place, show.bands)))
+    by_need = here.sorted_by(point => not point.is_pinned)
+    drawn = brightest_first(by_need.first_items(show.limit))
+    Tile { cell, drawn, faded: by_need[drawn.size..] }
+  })
+}
+
+fn light_of(points: [Point]) -> Int { points.sum(point => point.brightness) }
 
 fn rows_of(name: Str) -> List<Text> {
   text = read_file("sky/{name}") else panic("{name} wasn't written")
@@ -74,62 +199,55 @@ fn rows_of(name: Str) -> List<Text> {
 }
 
 // Checks each tile's files, and returns each star's tile and new number, by its id.
-fn check_tiles(points: [Point], limit: Int) -> Map<Int, (Int, Int?)> {
-  var fates = Map<Int, (Int, Int?)>(), number = 0
-  for tile in 0..tile_count {
-    here = brightest_first(points.filter(point => tile_of(point.leader) == tile))
-    by_need = here.sorted_by(point => not point.is_pinned)
-    drawn = brightest_first(by_need.first_items(limit))
+fn check_tiles(tiles: [Tile], bands: Int) -> Map<Int, (Int, Int?)> {
+  var fates = Map<Int, (Int, Int?)>(), index_rows = List<Text>(), number = 0
+  for index, tile in tiles {
+    edges = tile.cell.edges(bands).map(edge => "{edge}").join(",")
+    first = if tile.drawn.is_empty() { "" } else { "{number + 1}" }
+    index_rows.push("{index},{edges},{first},{tile.drawn.size},{light_of(tile.faded)}")
 
-    var rows = List<Text>(), glow = 0
-    for point in drawn {
+    var rows = List<Text>()
+    for point in tile.drawn {
       number += 1
-      rows.push(
-        "{number},{degrees(point.leader.ra)},{degrees(point.leader.dec)},{point.brightness}"
-      )
-      for star in point.stars { fates[star.id] = (tile, number) }
+      rows.push("{number},{degrees(point.place.ra)},{degrees(point.place.dec)},{point.brightness}")
+      for star in point.stars { fates[star.id] = (index, number) }
     }
 
-    for star in by_need[drawn.size..].flat_map(point => point.stars) {
-      glow += star.brightness
-      fates[star.id] = (tile, none)
-    }
-
-    expect rows_of("tiles/{tile}.csv") == rows
-    expect rows_of("tiles.csv")[tile].ends_with(",{drawn.size},{glow}")
+    for star in tile.faded.flat_map(point => point.stars) { fates[star.id] = (index, none) }
+    expect rows_of("tiles/{index}.csv") == rows
   }
 
+  expect rows_of("tiles.csv") == index_rows
   fates
 }
 
 test "the command does what the model does" (seed: u64) with scenarios {
   var rng = random.new(seed)
-  stars = List.filled_by(rng.between(1, 80), id => random_star(edit rng, id))
+  show = random_show(edit rng)
+  stars = random_stars(edit rng, show)
   labels = List.filled_by(rng.below(4), _ => rng.below(stars.size))
   lines = List.filled_by(rng.below(5), _ => (rng.below(stars.size), rng.below(stars.size)))
-  limit = rng.between(1, 5)
 
-  catalog = "id,ra,dec,pm_ra,pm_dec,brightness\n" + stars.map(catalog_row).join("")
+  catalog = "id,ra,dec,pm_ra,pm_dec,brightness\n"
+    + stars.map(star => catalog_row(star, show.years())).join("")
   label_file = "star\n" + labels.map(id => "s{id}\n").join("")
   line_file = "from,to\n" + lines.map(((from, to)) => "s{from},s{to}\n").join("")
-  points = points_of(stars, labels + lines.map(line => line.0) + lines.map(line => line.1))
+  pinned = labels + lines.map(line => line.0) + lines.map(line => line.1)
+  tiles = tiles_of(points_of(stars, pinned, show.separation), show)
 
   scenarios.run(
     main.main,
     autostart: false,
     files: [("in", catalog), ("labels", label_file), ("lines", line_file)],
     () => {
-      result = run_command(
-        "in -o sky --labels labels --lines lines --date 2026-01-01 --epoch 2016 --bands 2 --limit {limit} --separation {separation_arcseconds}"
-      )
-      needs = points.filter(point => point.is_pinned).group_by(point => tile_of(point.leader))
-      if needs.any((_, pinned) => pinned.size > limit) {
+      result = run_command("in -o sky --labels labels --lines lines {show.options()}")
+      if tiles.any(tile => tile.faded.any(point => point.is_pinned)) {
         expect result.exit_code == 1 and read_file("sky/tiles.csv") is none
         return
       }
 
       expect result.exit_code == 0
-      fates = check_tiles(points, limit)
+      fates = check_tiles(tiles, show.bands)
       numbers = stars.map(star => if fates[star.id].1 is some(number) { "{number}" } else { "" })
       expect rows_of("sources.csv")
         == stars.map(star => "s{star.id},{fates[star.id].0},{numbers[star.id]}")
