@@ -2,7 +2,7 @@
 // The stars are crowded around the poles and the tiles' corners, where mistakes are likeliest.
 import math { pi }
 import random
-import server/scenarios { read_file, run_command }
+import server/scenarios { CommandResult, read_file, run_command }
 import ./main
 
 // Places are in ten-thousandths of a degree.
@@ -221,6 +221,106 @@ fn check_tiles(tiles: [Tile], bands: Int) -> Map<Int, (Int, Int?)> {
   fates
 }
 
+// Goes down the tile's points, for as long as nothing in the glow is brighter.
+fn Tile.depth(self) -> Int? {
+  var depth: Int? = none
+  for point in @drawn {
+    if @faded.any(lost => lost.brightness > point.brightness) { break }
+    depth = point.brightness
+  }
+
+  depth
+}
+
+fn Tile.pinned_count(self) -> Int { (@drawn + @faded).count(point => point.is_pinned) }
+
+fn refusal_of(tiles: [Tile], limit: Int) -> CommandResult {
+  var stderr = ""
+  for index, tile in tiles {
+    needed = tile.pinned_count()
+    if needed > limit {
+      stderr.add("starfit: labels and lines need {needed} points in tile {index}\n")
+    }
+  }
+
+  stderr.add(
+    "starfit: the limit is {limit}, so nothing was written. Raise it, or label and join fewer stars\n"
+  )
+  CommandResult { exit_code: 1, stderr }
+}
+
+// The summary's lines about the whole sky.
+fn totals_of(stars: [Star], tiles: [Tile]) -> List<Text> {
+  (drawn, faded) = (tiles.flat_map(tile => tile.drawn), tiles.flat_map(tile => tile.faded))
+  total = stars.sum(star => star.brightness).with_commas()
+  var lines: List<Text> = [
+    "Stars:      {stars.size} read, {drawn.size + faded.size} after merging",
+    "Points:     {drawn.size} drawn, {faded.size} turned into glow",
+    "Brightness: {total} = {light_of(drawn).with_commas()} in points + {light_of(faded).with_commas()} in glow",
+    "Tiles:      {tiles.size}, of which {tiles.count(tile => tile.faded.size > 0)} had too many points",
+  ]
+
+  depths = tiles.filter_map(tile => tile.depth()).sorted()
+  if depths.last() is some(worst) {
+    lines.push("Depth:      {depths[0].with_commas()} at best, {worst.with_commas()} at worst")
+  }
+
+  lines
+}
+
+// Checks the summary's last line, and the warning. Any of the merges that tie may be named.
+fn check_widest_merge(tiles: [Tile], separation: F64, last_lines: [Text], stderr: Str) {
+  var merges = List<(F64, Text)>()
+  for point in tiles.flat_map(tile => tile.drawn + tile.faded) {
+    brightest = point.stars.map(star => star.brightness).max()
+    for to in point.stars.filter(
+      star => star.place == point.place and star.brightness == brightest
+    ) {
+      for from in point.stars.filter(star => star.id != to.id) {
+        merges.push((arcseconds_between(from.place, to.place), "from s{from.id} to s{to.id}"))
+      }
+    }
+  }
+
+  (widest, _) = merges.max_by(merge => merge.0) else {
+    expect last_lines.is_empty() and stderr.is_empty()
+    return
+  }
+
+  expect merges.any(((arcseconds, names)) => {
+    arcseconds > widest - 1e-6
+      and last_lines == ["Merges:     the widest is {widest.to_fixed(1)} arcseconds, {names}"]
+  })
+
+  expect stderr.is_empty() == (widest <= max(10.0 * separation, 1e-9))
+}
+
+// The words in each row of the report's table.
+fn depth_rows(tiles: [Tile], bands: Int) -> List<Text> {
+  List.filled_by(tiles.size, index => {
+    tile = tiles[index]
+    edges = tile.cell.edges(bands).map(edge => edge.to_fixed(2))
+    figures = [tile.depth(), tile.faded.first()?.brightness, light_of(tile.faded)].map(
+      figure => if figure is some(light) { light.with_commas() } else { "-" }
+    )
+    "{index} {edges[0]} to {edges[1]} {edges[2]} to {edges[3]} {tile.drawn.size} {tile.pinned_count()} {figures.join(" ")}"
+  })
+}
+
+fn check_report(summary: Str, table_rows: [Text], left_out: [(Int, Int)]) {
+  text = read_file("sky/report.txt") else panic("the report wasn't written")
+  expect text.starts_with(summary)
+
+  rows = text.lines().map(line => line.words().list().join(" "))
+  heading = rows.find_where(row => row.starts_with("tile ra dec")) else panic("there's no table")
+  var expected = copy table_rows
+  if not left_out.is_empty() {
+    expected.append(["", "Lines left out since their ends merged"])
+  }
+
+  expect rows[heading + 1..] == expected + left_out.map(((from, to)) => "s{from} to s{to}")
+}
+
 test "the command does what the model does" (seed: u64) with scenarios {
   var rng = random.new(seed)
   show = random_show(edit rng)
@@ -241,8 +341,8 @@ test "the command does what the model does" (seed: u64) with scenarios {
     files: [("in", catalog), ("labels", label_file), ("lines", line_file)],
     () => {
       result = run_command("in -o sky --labels labels --lines lines {show.options()}")
-      if tiles.any(tile => tile.faded.any(point => point.is_pinned)) {
-        expect result.exit_code == 1 and read_file("sky/tiles.csv") is none
+      if tiles.any(tile => tile.pinned_count() > show.limit) {
+        expect result == refusal_of(tiles, show.limit) and read_file("sky/tiles.csv") is none
         return
       }
 
@@ -252,9 +352,19 @@ test "the command does what the model does" (seed: u64) with scenarios {
       expect rows_of("sources.csv")
         == stars.map(star => "s{star.id},{fates[star.id].0},{numbers[star.id]}")
       expect rows_of("labels.csv") == labels.map(id => numbers[id])
-      expect rows_of("lines.csv") == lines
-        .filter(((from, to)) => numbers[from] != numbers[to])
-        .map(((from, to)) => "{numbers[from]},{numbers[to]}")
+
+      kept = lines.filter(((from, to)) => numbers[from] != numbers[to])
+      left_out = lines.filter(line => not kept.has(line))
+      expect rows_of("lines.csv") == kept.map(((from, to)) => "{numbers[from]},{numbers[to]}")
+
+      summary = totals_of(stars, tiles) + [
+        "Labels:     {labels.size} written",
+        "Lines:      {kept.size} written, {left_out.size} left out since their ends merged",
+      ]
+      printed = result.stdout.lines().map(line => "{line}")
+      expect printed.first_items(summary.size) == summary
+      check_widest_merge(tiles, show.separation, printed[summary.size..], result.stderr)
+      check_report(result.stdout, depth_rows(tiles, show.bands), left_out)
     },
   )
 }
