@@ -56,6 +56,11 @@ test "a bad row is refused, with its line" {
   expect outcome(header + "a,0,0,0,0,1\n{bad.row}\n") == "in.csv, line 3: {bad.message}"
 }
 
+test "a row of over 1 MiB is refused, and not skipped" {
+  expect outcome(header + "x".repeat(1 << 20) + ",0,0,0,0,1\n")
+    == "in.csv, line 2: a row is too long"
+}
+
 test "a damaged catalog is read or refused, and never panics" (position: u8, new_byte: u8?) {
   var contents = copy (header + "\"a\",10.5,-20,1e3,3600,5\nb,360,90,,,0\n").bytes
   at = Int(position) % contents.size

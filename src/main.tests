@@ -48,6 +48,15 @@ test "a catalog is moved, merged, fitted and numbered" with scenarios {
   })
 }
 
+test "by default, the epoch is 2000 and there are 412 tiles" with scenarios {
+  with_tool(() => {
+    // It's ten Julian years to this day, so `fast` is at the equator, less a trace for the curve.
+    expect run_command("stars.csv --date 2010-01-01 --separation 1 --limit 2 -o sky").exit_code == 0
+    expect lines_of("sky/tiles.csv")[1..].size == 412
+    expect lines_of("sky/tiles/171.csv")[1..] == ["2,10,-0.0000001,20"]
+  })
+}
+
 test "bad input is refused, and nothing is written" with scenarios {
   with_tool(() => {
     write_file("stars.csv", stars + "\nlast,0,91,0,0,1")
@@ -110,6 +119,28 @@ test "lines stay attached, and one whose ends merged is left out" with scenarios
     expect run_command("{fit} --limit 2 -o sky --lines lines.csv").exit_code == 0
     expect lines_of("sky/lines.csv") == ["figure,from,to", "Kite,1,2", "Kite,2,3"]
     expect lines_of("sky/sources.csv").has("faint,3,3")
+  })
+}
+
+test "a line's ends are found by their headings, and spaces around an id don't count"
+    with scenarios {
+  with_tool(() => {
+    write_file("lines.csv", " to,star,from \n south ,fast,faint\n")
+    expect run_command("{fit} --limit 2 -o sky --lines lines.csv").exit_code == 0
+    expect lines_of("sky/lines.csv") == [" to,star,from ", "1,fast,3"]
+  })
+}
+
+test "an id can't control the terminal, in the summary, a warning or a mistake" with scenarios {
+  with_tool(() => {
+    chain = List.filled_by(13, i => "\u{1b}[2J{i},10,{F64(i) * 0.005},,,{i}")
+    write_file("stars.csv", stars.lines()[0] + "\n" + chain.join("\n"))
+    write_file("labels.csv", "star\n\u{1b}[2J\n")
+    warned = run_command("{fit} --limit 2 -o sky")
+    refused = run_command("{fit} --limit 2 -o other --labels labels.csv")
+    for text in [warned.stdout, warned.stderr, refused.stderr] {
+      expect text.contains("[2J") and not text.contains("\u{1b}")
+    }
   })
 }
 
@@ -195,6 +226,14 @@ test "a chain that carries light more than ten separations gets a warning" with 
 
 test "after a kill, a power cut or a failing disk, the folder is whole or absent" with scenarios {
   with_tool(() => check_all_or_nothing("{fit} --limit 2 -o sky"))
+}
+
+test "the labels and lines are saved with the tiles, or not at all" with scenarios {
+  with_tool(() => {
+    write_file("labels.csv", "star\nfaint\n")
+    write_file("lines.csv", "from,to\nsouth,fast\n")
+    check_all_or_nothing("{fit} --bands 1 --limit 3 -o sky --labels labels.csv --lines lines.csv")
+  })
 }
 
 test "two runs for one folder never mix their files" with scenarios {

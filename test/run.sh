@@ -32,5 +32,30 @@ done
 expect_exit 2 fit --out sky
 expect_text err 'already exists'
 
+# A link isn't replaced, even if it leads to an empty folder or to nothing.
+mkdir target
+for target in target missing; do
+  ln -s "$target" link
+  expect_exit 2 fit --out link
+  test "$(readlink link)" = "$target"
+  rm link
+done
+
+# Someone fills the folder after the command has found it free. The catalog is a pipe, so the writer
+# waits until the command is past that check, and the command waits for the writer.
+mkdir late
+mkfifo piped.csv
+timeout 60 sh -c 'exec > piped.csv; echo mine > late/tiles.csv; cat stars.csv' &
+expect_exit 2 "$PROGRAM" piped.csv --date 2027-03-01 --limit 5 --separation 60 --out late
+wait
+expect_text err 'already exists'
+test "$(ls -A late)" = tiles.csv
+expect_text late/tiles.csv mine
+
+# The dome may run as another user, so only the umask limits who can read the files.
+umask 022
+expect_exit 0 fit --out readable
+test "$(ls -l readable/tiles/0.csv | cut -c 1-10)" = -rw-r--r--
+
 expect_exit 0 "$PROGRAM" --help
 expect_text out usage
