@@ -25,7 +25,7 @@ def add_star(out, ra, dec, motion=0):
 
 
 def write_inputs():
-    """Returns the groups that have to merge, and the stars that are labeled."""
+    """Returns the groups that have to merge, and the stars that are labeled, and the lines."""
     with open("stars.csv", "w") as out:
         out.write("id,ra,dec,pm_ra,pm_dec,brightness\n")
         for _ in range(SCATTERED):
@@ -46,7 +46,11 @@ def write_inputs():
     labeled = rng.sample(range(SCATTERED), 3000)
     with open("labels.csv", "w") as out:
         out.write("star,text\n" + "".join(f"{star},{star}\n" for star in labeled))
-    return groups, labeled
+
+    lines = [rng.sample(range(SCATTERED), 2) for _ in range(1000)] + [group[:2] for group in groups]
+    with open("lines.csv", "w") as out:
+        out.write("from,to\n" + "".join(f"{start},{end}\n" for start, end in lines))
+    return groups, labeled, lines
 
 
 def rows_of(name):
@@ -60,6 +64,9 @@ def read_tiles():
     for tile in rows_of("tiles.csv"):
         points = list(rows_of(f"tiles/{tile['tile']}.csv"))
         assert len(points) == int(tile["stars"]) <= LIMIT, tile
+        assert len(points) == LIMIT or tile["glow"] == "0", f"glow in a tile with room: {tile}"
+        lights = [int(point["brightness"]) for point in points]
+        assert lights == sorted(lights, reverse=True), f"not brightest first: {tile}"
         shown[tile["tile"], ""] = int(tile["glow"])
         for point in points:
             last_number += 1
@@ -70,8 +77,9 @@ def read_tiles():
     return shown
 
 
-groups, labeled = write_inputs()
-options = f"--date 2027-03-01 --limit {LIMIT} --separation 30 --labels labels.csv --out sky"
+groups, labeled, lines = write_inputs()
+options = f"--date 2027-03-01 --limit {LIMIT} --separation 30 --out sky"
+options += " --labels labels.csv --lines lines.csv"
 subprocess.run([os.environ["PROGRAM"], "stars.csv", *options.split()], check=True, timeout=120)
 
 fates, light = [], Counter()
@@ -85,3 +93,17 @@ assert +light == +Counter(read_tiles()), "light was lost or counted twice"
 assert all(len({fates[star] for star in group}) == 1 for group in groups), "a group didn't merge"
 assert all(fates[star][1] for star in labeled), "a labeled star became glow"
 assert [label["star"] for label in rows_of("labels.csv")] == [fates[star][1] for star in labeled]
+
+ends = [(fates[start][1], fates[end][1]) for start, end in lines]
+assert all(start and end for start, end in ends), "the end of a line became glow"
+written = [(line["from"], line["to"]) for line in rows_of("lines.csv")]
+assert written == [(start, end) for start, end in ends if start != end]
+
+brightest_in_glow = Counter()
+for star, (tile, number) in enumerate(fates):
+    if not number:
+        brightest_in_glow[tile] = max(brightest_in_glow[tile], brightness[star])
+
+pinned = {fates[star] for star in labeled} | {fates[star] for line in lines for star in line}
+for tile, number in light.keys() - pinned:
+    assert not number or light[tile, number] >= brightest_in_glow[tile], f"{number} is too faint"
