@@ -131,6 +131,7 @@ pub fn Overlay.rewritten(self, dome: Dome, numbers: Numbers) -> List<List<Text>>
 
 fn Row.rewritten(self, dome: Dome, numbers: Numbers) -> List<Text> {
   proved require numbers.are_for(dome) and @is_drawn_in(dome)
+  claim never panics
   claim @is_written_as(result, dome)
 
   var cells = copy @cells
