@@ -103,7 +103,6 @@ fn fit_all(points: [Point], grid: Grid, limit: Limit) -> List<Tile> {
   shares = share_out(points, grid)
   var needs = List<Need>()
   for tile, share in shares {
-    invariant needs.is_empty() == every done in shares[..tile] { tiles.pinned_count(done) <= limit }
     invariant every need in needs { need.points == pinned_in(need.tile, points, grid) > limit }
     invariant every done in 0..tile {
       pinned_in(done, points, grid) <= limit or any need in needs { need.tile == done }
@@ -195,11 +194,6 @@ proof fn share_is_its_own(index: Int, tile: Tile, points: [Point], grid: Grid) {
   require every id, point in points { point.id == id }
   require is_permutation(tile.points + tile.faded, points_in(index, points, grid))
   claim draws_its_own(index, tile, points, grid)
-
-  prove points.all_distinct(point => point.id)
-  prove points_in(index, points, grid).all_distinct(point => point.id)
-
-  permutation_distinct(tile.points + tile.faded, points_in(index, points, grid), point => point.id)
 }
 
 pub spec fn Dome.draws(self, point: Point) -> Bool { is_drawn(point, @tiles, @grid) }

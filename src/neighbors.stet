@@ -24,9 +24,6 @@ pub fn find_groups(places: [Place], reach: Reach) -> List<Size> {
 
   var entries = List.filled_by(places.size, index => Entry { index, place: places[index] })
   root = tree.arrange(edit entries)
-  prove every entry in entries {
-    entry.index < places.size and places[entry.index] == entry.place
-  }
 
   prove every island: Set<Size> {
     if is_cut_off(island, places, reach) { no_pair_crosses(island, entries, entries, reach) }
@@ -154,6 +151,7 @@ fn link_each_pair(edit groups: UnionFind, these: [Entry], those: [Entry], reach:
 
   for i, a in these {
     for j, b in those {
+      // The earlier entries are linked to all of `those`, and this one to those tried so far.
       invariant keeps_links(old groups, groups) and are_linked(groups, these[..i], those, reach)
       invariant are_linked(groups, [a], those[..j], reach)
       invariant adds_only_close_links(old groups, groups, these, those, reach)

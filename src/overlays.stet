@@ -37,8 +37,6 @@ pub fn read(kind: Kind, path: Path, ids: Set<Text>) -> Overlay {
   header = copy sheet.header()
   columns = kind.star_columns().map(name => sheet.column(name))
   while sheet.next() {
-    invariant every row in rows { row.matches(kind, header, ids) }
-
     references = columns.map(column => Reference { column, star: star_in(sheet, column, ids) })
     rows.push(Row { cells: sheet.row(), references })
   }
@@ -135,13 +133,7 @@ fn Row.rewritten(self, dome: Dome, numbers: Numbers) -> List<Text> {
   claim @is_written_as(result, dome)
 
   var cells = copy @cells
-  for at, reference in @references {
-    invariant cells.size == @cells.size
-    invariant every done in @references[..at] { leads_to(cells[done.column], done.star, dome) }
-    invariant every column, cell in @cells {
-      cells[column] == cell or any done in @references { done.column == column }
-    }
-
+  for reference in @references {
     cells[reference.column] = "{numbers.of_drawn(dome.merged.point_for(reference.star))}"
   }
 

@@ -63,9 +63,6 @@ pub fn fit(take candidates: List<Point>, limit: Limit) -> Tile {
       and points.size + room + candidates[at..].count(each => each.is_pinned) == limit
     invariant faded.size == 0 or room == 0
     invariant are_no_brighter(faded, points) and are_no_brighter(candidates[at..], points)
-    invariant are_brightest_first(candidates)
-    invariant are_brightest_first(points) and are_brightest_first(faded)
-    invariant are_ahead_of(points, candidates[at..]) and are_ahead_of(faded, candidates[at..])
 
     if point.is_pinned {
       points.push(point)
@@ -98,12 +95,6 @@ pub spec fn are_no_brighter(faded: [Point], points: [Point]) -> Bool {
 pub spec fn are_brightest_first(points: [Point]) -> Bool {
   every j in 0..points.size {
     every i in 0..j { may_precede(points[i], points[j]) }
-  }
-}
-
-spec fn are_ahead_of(earlier: [Point], later: [Point]) -> Bool {
-  every a in earlier {
-    every b in later { may_precede(a, b) }
   }
 }
 
