@@ -56,25 +56,60 @@ Inputs are UTF-8 CSV with a header, and their columns may be in any order.
 
 ## What's proved
 
-These hold for every sky that's built in memory, from the moved stars:
+The proofs start from the moved stars and the cells of the label and line files. They end at the
+rows that are handed to the CSV writer. They say what's true if a run gets that far, and not that it
+never stops on one of the checks at the end of this page.
+
+The sky:
 
 - Each point is exactly as bright as its stars together, each point is either drawn or in one tile's
   glow, and all the points and glow add up to the catalog's brightness.
-- Every star that a label or a line uses is part of a point that's drawn. Finding those stars by
-  their ids is only tested.
+- Two stars are in the same point just when they're close, or a chain of close pairs links them,
+  whatever their tiles. Closeness is measured between places in three dimensions. Turning positions
+  and the separation into those places and a distance is only tested.
+- Each point stands on its brightest star, inside its tile's bounds.
 - No tile draws more than its limit. A point only becomes glow if its tile is full, and only points
   that labels or lines use are drawn in place of a brighter one.
-- Fitting is refused just when labels and lines need more points than the limit in some tile.
-- Any two close stars are in the same point, whatever their tiles. Closeness is measured between
-  places in three dimensions, and turning angles into those places is only tested.
-- Each point stands on its brightest star, inside its tile's bounds.
+- Building the sky is refused just when labels and lines need more points than the limit in some
+  tile. The refusal lists just those tiles, and what each one needs. Its wording is only tested.
+- A tile's points are brightest first, with ties in the order that NOTES.md gives.
+- A tile's depth is the brightness of its faintest point that nothing in its glow outshines, and it
+  only has no depth if there's no such point. Printing it in the report is only tested.
+
+Numbers, labels and lines:
+
+- Each drawn point has a number of its own, counting from 1 through the tiles. Glow has none.
+- Each label and line is matched to the stars whose ids it gives, and those stars are part of points
+  that are drawn.
+- In a rewritten label or line, each id has become the number of the point that holds that star. The
+  other cells and the rows' order are kept, and only a line with both ends at one point is left out.
+- The row for a point has that same number, and the point's brightness. The row for a tile has its
+  first number, its count of points and its glow. The row for a source star has its point's number,
+  or none if that point isn't drawn. Their other cells, and which rows go in which file, are only
+  tested.
+
+The command:
+
+- The sky that it saves is built from all the stars that it read, with the limit, separation and
+  bands that were asked for. It only succeeds if saving did.
+- It only writes files through the library's call that saves a whole folder, and never lets that
+  call replace a folder with anything in it. That the call keeps its promise is only tested.
 
 ## What's only tested
 
-- Reading the files, moving the stars, and that stars which no chain of close pairs links stay apart.
-- That the command passes the right values from each step to the next.
-- Numbering the points, rewriting labels and lines, and writing the files and the report. The tiles,
-  labels and lines are compared with a plain model's on random skies, at the poles and the tiles'
-  corners. A script checks the files written for 580,000 stars.
+- Reading the CSV files, and moving the stars to the date.
+- Which of several equally bright stars leads a point, and which of equally bright points fade.
+- That tiles don't overlap, and have about the same area.
+- Writing the files, the report and the warning.
 - That the folder is whole or absent after a crash, a failing disk or two runs at once, and that no
-  file is overwritten.
+  file is overwritten, even one that appears during the run.
+
+A plain model checks every file, the summary and the exit code on random skies, which are crowded at
+the poles and the tiles' corners. It varies the motion, date, epoch, separation and limit, and uses
+from 1 to 9 bands. A script checks the files written for 580,000 stars.
+
+## What's checked as it runs
+
+Overflows, indexes and a few assumptions, such as that a moved star's position is finite, are checked
+at run time where they aren't proved. If one failed, the command would stop with exit code 101, and
+leave the folder whole or absent.

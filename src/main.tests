@@ -131,6 +131,14 @@ test "a line's ends are found by their headings, and spaces around an id don't c
   })
 }
 
+test "a line break in a label is passed on as LF" with scenarios {
+  with_tool(() => {
+    write_file("labels.csv", "star,text\r\nsouth,\"two\r\nlines\"\r\n")
+    expect run_command("{fit} --limit 2 -o sky --labels labels.csv").exit_code == 0
+    expect read_file("sky/labels.csv") == "star,text\n1,\"two\nlines\"\n"
+  })
+}
+
 test "an id can't control the terminal, in the summary, a warning or a mistake" with scenarios {
   with_tool(() => {
     chain = List.filled_by(13, i => "\u{1b}[2J{i},10,{F64(i) * 0.005},,,{i}")
