@@ -97,7 +97,8 @@ The command:
 
 ## What's only tested
 
-- Reading the CSV files, and moving the stars to the date.
+- Reading the CSV files, with no row left out and each star kept with its id, and moving the stars
+  to the date.
 - Which of several equally bright stars leads a point, and which of equally bright points fade.
 - That tiles don't overlap, and have about the same area.
 - Writing the files, the report and the warning.
@@ -110,6 +111,6 @@ from 1 to 9 bands. A script checks the files written for 580,000 stars.
 
 ## What's checked as it runs
 
-Overflows, indexes and a few assumptions, such as that a moved star's position is finite, are checked
-at run time where they aren't proved. If one failed, the command would stop with exit code 101, and
-leave the folder whole or absent.
+Overflows, indexes and a few assumptions, such as that a moved star's position is finite, are
+checked at run time where they aren't proved. If one failed, the command would stop with exit code
+101, and leave the folder whole or absent.

@@ -106,7 +106,7 @@ fn add_sources(edit tree: TreeWriter, dome: Dome, ids: Set<Text>, numbers: Numbe
 fn source_row(dome: Dome, ids: Set<Text>, star: Size, numbers: Numbers) -> List<Text> {
   proved require numbers.are_for(dome)
   claim result is [_, _, number]
-    and if dome.draws(dome.merged.point_for(star)) {
+    and if dome.draws(dome.merged.points[dome.merged.point_of[star]]) {
       leads_to(number, star, dome)
     } else {
       number.is_empty()
