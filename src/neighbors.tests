@@ -1,3 +1,4 @@
+import math { tau }
 import random
 
 // Spreads each group's first index along its close pairs, until nothing changes.
@@ -20,6 +21,7 @@ fn plain_groups(places: [Place], reach: Int) -> List<Size> {
 }
 
 fn on_a_line(xs: [Int]) -> List<Place> { xs.map(x => Place { x, y: 0, z: 0 }) }
+fn rounded(length: F64) -> Int { length.round().to_int() else panic("that's a small number") }
 
 test "a chain is one group, and a gap ends it" {
   expect find_groups(on_a_line([0, 31, 20, 10, 41, 99]), 10) == [0, 1, 0, 0, 1, 5]
@@ -41,4 +43,15 @@ test "the groups are those that trying every pair finds" (seed: u64, count: u8) 
 test "two crowds that are just out of reach stay apart, without trying every pair" {
   places = List.filled_by(40_000, i => Place { x: i % 2 * 101, y: 0, z: 0 })
   expect find_groups(places, 100) == List.filled_by(40_000, i => Size(i % 2))
+}
+
+test "a crowd and a ring that's just out of its reach stay apart, without trying every pair" {
+  (count, reach) = (100_000, 1_000_000_000)
+  ring = List.filled_by(count, i => {
+    (angle, distance) = (tau * F64(i) / F64(count), F64(reach + 2))
+    Place { x: rounded(distance * angle.cos()), y: rounded(distance * angle.sin()), z: 0 }
+  })
+
+  places = List.filled(count, Place { x: 0, y: 0, z: 0 }) + ring
+  expect find_groups(places, reach) == List.filled(count, Size(0)) + List.filled(count, Size(count))
 }
