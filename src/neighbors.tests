@@ -55,3 +55,25 @@ test "a crowd and a ring that's just out of its reach stay apart, without trying
   places = List.filled(count, Place { x: 0, y: 0, z: 0 }) + ring
   expect find_groups(places, reach) == List.filled(count, Size(0)) + List.filled(count, Size(count))
 }
+
+// Returns a place at this distance from the origin. Its latitude is at most `spread` radians.
+fn random_place_at(edit rng: random.Rng, distance: F64, spread: F64) -> Place {
+  (longitude, latitude) = (tau * rng.float(), spread * (2.0 * rng.float() - 1.0))
+  Place {
+    x: rounded(distance * latitude.cos() * longitude.cos()),
+    y: rounded(distance * latitude.cos() * longitude.sin()),
+    z: rounded(distance * latitude.sin()),
+  }
+}
+
+// Near misses are the search's hardest case. Trying every pair would take minutes.
+test "a crowd of any size is told apart from a ring or a belt around it in time" {
+  (count, reach) = (60_000, 1_000_000_000)
+  (crowd_radius, spread) = (each(0.0, 1e3, 1e6), each(0.0, 0.01))
+  var rng = random.new(1)
+  crowd = List.filled_by(count, _ => random_place_at(edit rng, crowd_radius, spread))
+  around =
+    List.filled_by(count, _ => random_place_at(edit rng, crowd_radius + F64(reach + 3), spread))
+  expect find_groups(crowd + around, reach)
+    == List.filled(count, Size(0)) + List.filled(count, Size(count))
+}
