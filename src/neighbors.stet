@@ -132,15 +132,19 @@ fn link_across(
     return
   }
 
-  is_this_larger = this.extent.longest_side() >= that.extent.longest_side()
-  if this.halves is some(halves) and (is_this_larger or that.halves is none) {
+  // Always cut the larger box, even if it's a leaf. Cutting the smaller one may never show that the
+  // two are far apart, and then a leaf near a crowd would be tried against all of that crowd.
+  if this.extent.longest_side() < that.extent.longest_side() {
+    link_across(edit groups, that, those, this, these, reach)
+  } else if this.halves is some(halves) {
     link_across(edit groups, halves.first, these[..halves.middle], that, those, reach)
     link_across(edit groups, halves.second, these[halves.middle..], that, those, reach)
-  } else if that.halves is some(halves) {
-    link_across(edit groups, this, these, halves.first, those[..halves.middle], reach)
-    link_across(edit groups, this, these, halves.second, those[halves.middle..], reach)
-  } else {
+  } else if that.halves is none or these.size == 1 {
     link_each_pair(edit groups, these, those, reach)
+  } else {
+    (first, rest) = (these[..1], these[1..])
+    link_across(edit groups, tree.leaf_of(first), first, that, those, reach)
+    link_across(edit groups, tree.leaf_of(rest), rest, that, those, reach)
   }
 }
 

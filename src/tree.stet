@@ -26,13 +26,21 @@ pub fn arrange(edit entries: [Entry]) -> Node {
   claim is_permutation(entries, old entries)
   claim result.describes(entries)
 
-  extent = extent_of(entries)
-  if entries.size <= max_leaf_size { return Node { extent, halves: none } }
+  if entries.size <= max_leaf_size { return leaf_of(entries) }
 
+  extent = extent_of(entries)
   middle = split(edit entries, extent)
   first = arrange(edit entries[..middle])
   second = arrange(edit entries[middle..])
   Node { extent, halves: Box.of(Halves { middle, first, second }) }
+}
+
+// Describes the entries as they are, with no halves.
+pub fn leaf_of(entries: [Entry]) -> Node {
+  require entries.size > 0
+  claim result.describes(entries)
+
+  Node { extent: extent_of(entries), halves: none }
 }
 
 fn extent_of(entries: [Entry]) -> Extent {
