@@ -28,6 +28,10 @@ test "columns are found by name, in files as other programs write them" {
   expect outcome(text) == "a 3 -15 7"
 }
 
+test "ids that differ only in a line break are different" {
+  expect outcome(header + "\"a\r\nb\",1,2,,,3\n\"a\nb\",4,5,,,6\n") == "a\r\nb 1 2 3; a\nb 4 5 6"
+}
+
 test "a bad header is refused, even with no rows" {
   expect outcome("") == "in.csv: there's no header row"
   expect outcome("id,ra,dec,brightness\n") == "in.csv: there's no column called pm_ra"

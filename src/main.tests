@@ -131,11 +131,11 @@ test "a line's ends are found by their headings, and spaces around an id don't c
   })
 }
 
-test "a line break in a label is passed on as LF" with scenarios {
+test "a line break in a label is passed on as it was written" with scenarios {
   with_tool(() => {
     write_file("labels.csv", "star,text\r\nsouth,\"two\r\nlines\"\r\n")
     expect run_command("{fit} --limit 2 -o sky --labels labels.csv").exit_code == 0
-    expect read_file("sky/labels.csv") == "star,text\n1,\"two\nlines\"\n"
+    expect read_file("sky/labels.csv") == "star,text\n1,\"two\r\nlines\"\n"
   })
 }
 
