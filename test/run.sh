@@ -52,6 +52,12 @@ expect_text err 'already exists'
 test "$(ls -A late)" = tiles.csv
 expect_text late/tiles.csv mine
 
+# A line that's too long is refused before the rest of it is read, so it can't fill the memory.
+{ head -c 67108864 /dev/zero && touch all-read; } |
+  expect_exit 2 "$PROGRAM" /dev/stdin --date 2027-03-01 --limit 5 --separation 60 --out long
+expect_text err 'line 1: a row is too long'
+test ! -e all-read || { echo 'all of a 64 MiB line was read'; exit 1; }
+
 # The dome may run as another user, so only the umask limits who can read the files.
 umask 022
 expect_exit 0 fit --out readable
