@@ -41,5 +41,4 @@
 - The first mistake in an input stops the run, and no row is ever skipped. That includes a repeated
   id, an id that the catalog lacks, a row of over 1 MiB, and a total brightness of 2^63 or more.
 - Spaces around ids, numbers and column names are ignored. Ids are otherwise compared exactly.
-- A line break inside a quoted cell is passed on as LF, even if the input had CR LF.
 - If `--out` names a link, it's refused as taken, even if the link leads to an empty folder.

@@ -1,15 +1,23 @@
 // Reads a CSV file a row at a time, and says where any mistake in it is.
 import csv
 import io
+import streams
 
 // A mistake in an input file. The message begins with the file and the line.
 pub data BadInput { message: Text }
 
-pub unique type Sheet { name: Text, input: io.Reader, rows: csv.LineReader }
+pub unique type Sheet {
+  name: Text,
+  input: io.Reader,
+  lines: streams.LineReader,
+  rows: csv.LineReader,
+}
 
 // Opens the file, and reads its header.
 pub fn open(path: Path) -> Sheet {
-  var sheet = Sheet { name: "{path}", input: io.reader(path), rows: csv.named_line_reader(',') }
+  rows = csv.named_line_reader(',')
+  lines = streams.LineReader.new_fail_fast(max_line_bytes: rows.max_row_bytes)
+  var sheet = Sheet { name: "{path}", input: io.reader(path), lines, rows }
   while sheet.rows.names.is_empty() {
     if sheet.read_line() is none {
       fail BadInput { message: "{sheet.name}: there's no header row" }
@@ -53,9 +61,13 @@ pub fn Sheet.mistake(self, message: Str) -> BadInput {
 
 // Returns none at the end of the file.
 fn Sheet.read_line(edit self) -> csv.LineResult? {
-  line = @input.read_line()
-  outcome = if line is some(bytes) { @rows.add_line(bytes) } else { @rows.end() }
+  has_line = @lines.next(() => @input.next()) catch streams.LineTooLong(line) {
+    fail BadInput { message: "{@name}, line {line.number}: a row is too long" }
+  }
+
+  // The ending is part of a quoted cell that goes on to the next line.
+  outcome = if has_line { @rows.add_line(@lines.line_with_ending()) } else { @rows.end() }
   if outcome is :invalid(reason) { fail @mistake("{reason.message()}") }
 
-  if line is none { none } else { outcome }
+  if has_line { outcome } else { none }
 }
