@@ -28,6 +28,10 @@ test "columns are found by name, in files as other programs write them" {
   expect outcome(text) == "a 3 -15 7"
 }
 
+test "columns that are ignored may share a name" {
+  expect outcome("flag,flag," + header + "x,y,a,1,2,,,3\n") == "a 1 2 3"
+}
+
 test "ids that differ only in a line break are different" {
   expect outcome(header + "\"a\r\nb\",1,2,,,3\n\"a\nb\",4,5,,,6\n") == "a\r\nb 1 2 3; a\nb 4 5 6"
 }
