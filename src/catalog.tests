@@ -40,7 +40,7 @@ test "a bad header is refused, even with no rows" {
   expect outcome("") == "in.csv: there's no header row"
   expect outcome("id,ra,dec,brightness\n") == "in.csv: there's no column called pm_ra"
   expect outcome(" ra," + header) == "in.csv: more than one column is called ra"
-  expect outcome("ra," + header) == "in.csv, line 1: two columns have the same name"
+  expect outcome("ra," + header) == "in.csv: more than one column is called ra"
 }
 
 table BadRow  | row: Str                        | message: Str {

@@ -131,6 +131,14 @@ test "a line's ends are found by their headings, and spaces around an id don't c
   })
 }
 
+test "columns that are passed on may share a name" with scenarios {
+  with_tool(() => {
+    write_file("labels.csv", "text,star,text\nSouth,south,Sud\n")
+    expect run_command("{fit} --limit 2 -o sky --labels labels.csv").exit_code == 0
+    expect lines_of("sky/labels.csv") == ["text,star,text", "South,1,Sud"]
+  })
+}
+
 test "a line break in a label is passed on as it was written" with scenarios {
   with_tool(() => {
     write_file("labels.csv", "star,text\r\nsouth,\"two\r\nlines\"\r\n")

@@ -15,7 +15,9 @@ pub unique type Sheet {
 
 // Opens the file, and reads its header.
 pub fn open(path: Path) -> Sheet {
-  rows = csv.named_line_reader(',')
+  // Only a column that's asked for needs a name of its own, and `column` checks that.
+  header_rules = csv.HeaderRules { duplicate_names: :first }
+  rows = csv.named_line_reader_with(csv.Options { header_rules })
   lines = streams.LineReader.new_fail_fast(max_line_bytes: rows.max_row_bytes)
   var sheet = Sheet { name: "{path}", input: io.reader(path), lines, rows }
   while sheet.rows.names.is_empty() {
