@@ -84,6 +84,17 @@ test "an option that's out of range is refused" with scenarios {
   })
 }
 
+test "a second file of labels or lines is refused, and doesn't replace the first" with scenarios {
+  option = each("--labels", "--lines")
+  with_tool(() => {
+    write_file("first.csv", "star,from,to\nfaint,faint,south\n")
+    write_file("second.csv", "star,from,to\nbright,bright,south\n")
+    result = run_command("{fit} --limit 2 -o sky {option} first.csv {option} second.csv")
+    expect result == refusal(2, "{option} was given twice (see --help)")
+    expect read_file("sky/tiles.csv") is none
+  })
+}
+
 test "nothing that exists is overwritten" with scenarios {
   with_tool(() => {
     write_file("sky/keep.txt", "mine")
