@@ -40,5 +40,6 @@
 - The warning about a wide merge comes when light is carried more than ten times the separation.
 - The first mistake in an input stops the run, and no row is ever skipped. That includes a repeated
   id, an id that the catalog lacks, a row of over 1 MiB, and a total brightness of 2^63 or more.
+- An option that's given twice is refused. Several files of labels or lines have to be joined first.
 - Spaces around ids, numbers and column names are ignored. Ids are otherwise compared exactly.
 - If `--out` names a link, it's refused as taken, even if the link leads to an empty folder.

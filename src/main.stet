@@ -137,7 +137,8 @@ fn report_error(exit_code: u8, message: Str) -> u8 {
 }
 
 fn main() -> u8 {
-  options = cli.read<Options>("starfit") catch e { return cli.report(e) }
+  // A second --labels or --lines would otherwise replace the first, and its stars could fade.
+  options = cli.read<Options>("starfit", reject_repeats: true) catch e { return cli.report(e) }
   run(options) catch failure {
     return match failure {
       Overfull(overfull) => report_overfull(overfull, options.limit)

@@ -78,9 +78,12 @@ test "an option that's out of range is refused" with scenarios {
     "--epoch 1e9",
     "--date 2027-02-30",
   )
+  name = wrong.cut(' ').0
+  required: List<Text> = ["--date 2026-01-01", "--limit 2", "--separation 20"]
+  others = required.filter(option => not option.starts_with(name)).join(" ")
   with_tool(() => {
-    result = run_command("{fit} --limit 2 -o sky {wrong}")
-    expect result.exit_code == 2 and result.stderr.contains(wrong.cut(' ').0)
+    result = run_command("stars.csv -o sky {others} {wrong}")
+    expect result.exit_code == 2 and result.stderr.contains(name)
   })
 }
 
@@ -259,7 +262,8 @@ test "the labels and lines are saved with the tiles, or not at all" with scenari
   with_tool(() => {
     write_file("labels.csv", "star\nfaint\n")
     write_file("lines.csv", "from,to\nsouth,fast\n")
-    check_all_or_nothing("{fit} --bands 1 --limit 3 -o sky --labels labels.csv --lines lines.csv")
+    one_tile = fit.replace("--bands 2", "--bands 1")
+    check_all_or_nothing("{one_tile} --limit 3 -o sky --labels labels.csv --lines lines.csv")
   })
 }
 
