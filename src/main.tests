@@ -174,6 +174,27 @@ test "an id can't control the terminal, in the summary, a warning or a mistake" 
   })
 }
 
+// Runs the command on a chain of stars whose ids begin with this text. Ids then appear in the
+// summary, the warning and the list of lines that were left out. Returns those three texts.
+fn texts_for_ids(prefix: Str, folder: Str) -> List<Text> {
+  ids = List.filled_by(13, i => "\"" + prefix.replace("\"", "\"\"") + "{i}\"")
+  chain = List.filled_by(13, i => "{ids[i]},10,{F64(i) * 0.005},,,{i}")
+  write_file("stars.csv", stars.lines()[0] + "\n" + chain.join("\n"))
+  write_file("lines.csv", "from,to\n{ids[0]},{ids[1]}\n")
+  result = run_command("{fit} --limit 2 -o {folder} --lines lines.csv")
+  report = read_file("{folder}/report.txt") else panic("the report wasn't written")
+  [result.stdout, result.stderr, report]
+}
+
+test "an id can't hide text, or add a line to the summary, the warning or the report"
+    with scenarios {
+  with_tool(() => {
+    for text in texts_for_ids("a\u{1b}[8m\nLabels: ", "sky") {
+      expect text.contains("[8m") and not text.contains("\u{1b}") and not text.contains("\nLabels")
+    }
+  })
+}
+
 test "a label or a line has to name a star in the catalog" with scenarios {
   with_tool(() => {
     write_file("in.csv", "from,to\nfast,south\nfast,Vega\n")
