@@ -195,6 +195,16 @@ test "an id can't hide text, or add a line to the summary, the warning or the re
   })
 }
 
+test "whatever an id holds, the only controls in the texts are their own line ends" (prefix: Text)
+    with scenarios {
+  with_tool(() => {
+    controls = [texts_for_ids("a", "plain"), texts_for_ids("a{prefix}", "odd")].map(
+      texts => texts.map(text => text.char_list().filter(char => char.is_unsafe_to_print()))
+    )
+    expect controls[1] == controls[0]
+  })
+}
+
 test "a label or a line has to name a star in the catalog" with scenarios {
   with_tool(() => {
     write_file("in.csv", "from,to\nfast,south\nfast,Vega\n")
