@@ -3,7 +3,6 @@ import cli
 import error
 import file_trees
 import io
-import printf
 import system
 import time
 import ./catalog
@@ -94,8 +93,7 @@ fn run(options: Options) {
     fail OutputTaken {}
   }
 
-  // The summary has ids from the catalog, which mustn't be able to control the terminal.
-  for line in findings.summary.lines() { Console.print(printf.replace_control_chars(line)) }
+  for line in findings.summary.lines() { Console.print(line) }
   if findings.warning is some(warning) { io.print_error("starfit: warning: {warning}") }
 }
 

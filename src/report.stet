@@ -1,4 +1,5 @@
 // Tells the team what became of the catalog, and how faint each part of the sky goes.
+import printf
 import unicode
 import ./catalog { Catalog }
 import ./dome { Dome }
@@ -25,7 +26,7 @@ pub fn Report.new(
   var text = summary(source, dome, overlays), warning: Text? = none
   if widest_merge(source, dome) is some(shift) {
     leader = dome.merged.point_for(shift.star).brightest_star
-    (from, to) = (source.ids.key_at(shift.star), source.ids.key_at(leader))
+    (from, to) = (shown_id(source, shift.star), shown_id(source, leader))
     distance = "{shift.arcseconds.to_fixed(1)} arcseconds"
     text.add("Merges:     the widest is {distance}, from {from} to {to}\n")
 
@@ -40,6 +41,11 @@ pub fn Report.new(
     warning,
     details: depth_table(dome) + collapsed_lines(source, dome, overlays),
   }
+}
+
+// An id comes from the catalog, so it mustn't be able to add a line or to control a terminal.
+fn shown_id(source: Catalog, star: Size) -> Text {
+  printf.replace_control_chars(source.ids.key_at(star))
 }
 
 // Returns none if no stars merged.
@@ -133,7 +139,7 @@ fn collapsed_lines(source: Catalog, dome: Dome, overlays: [Overlay]) -> Text {
   var text = ""
   for overlay in overlays {
     for row in overlay.rows.filter(row => row.is_collapsed(dome.merged)) {
-      text.add(row.references.map(end => source.ids.key_at(end.star)).join(" to ") + "\n")
+      text.add(row.references.map(end => shown_id(source, end.star)).join(" to ") + "\n")
     }
   }
 
