@@ -305,6 +305,16 @@ test "two runs for one folder never mix their files" with scenarios {
   ]))
 }
 
+test "a sky that was saved is a success, even if the summary can't be printed" with scenarios {
+  with_tool(() => {
+    process = scenarios.start_command("{fit} --limit 2 -o sky")
+    process.close_output()
+    expect process.wait_for_exit(60s) == 0
+    expect process.stderr().starts_with("starfit: warning: the summary is only in report.txt")
+    expect lines_of("sky/report.txt")[0] == "Stars:      5 read, 4 after merging"
+  })
+}
+
 test "a folder that can't be saved is reported" with scenarios {
   with_tool(() => {
     expect run_command("{fit} --limit 2 -o missing/sky")

@@ -58,6 +58,12 @@ expect_text late/tiles.csv mine
 expect_text err 'line 1: a row is too long'
 test ! -e all-read || { echo 'all of a 64 MiB line was read'; exit 1; }
 
+# The sky is saved before the summary is printed, so a summary that's lost isn't a failure.
+fit_to_full_disk() { fit "$@" > /dev/full; }
+expect_exit 0 fit_to_full_disk --out unprinted
+expect_text err 'the summary is only in report.txt'
+diff expected unprinted/tiles/0.csv
+
 # The dome may run as another user, so only the umask limits who can read the files.
 umask 022
 expect_exit 0 fit --out readable
