@@ -28,6 +28,9 @@ claim before file_trees.save_tree_with(_, options, _) {
   options.durable and not options.replace_target
 }
 
+// A print that's lost would change the exit code, whatever main returns.
+claim never uses Console except [cli.read, cli.report, io.write_stdout]
+
 // Fits a star catalog into a planetarium's sky tiles.
 data Options {
   catalog: cli.File,       // CSV with id, ra, dec, pm_ra, pm_dec and brightness
@@ -71,7 +74,7 @@ fn run(options: Options) {
       and any read_overlays(_, _) returned used { written == used }
   }
 
-  claim if succeeds { output.save returned _ }
+  claim succeeds == (output.save returned _)
 
   // Saving would refuse too, but only after all the work.
   if is_taken(options.out.path()) { fail OutputTaken {} }
@@ -135,6 +138,9 @@ fn report_error(exit_code: u8, message: Str) -> u8 {
 }
 
 fn main() -> u8 {
+  // Once the options are accepted, the exit code says whether the sky was saved.
+  claim if cli.read returned _ { (result == 0) == (output.save returned _) }
+
   // A second --labels or --lines would otherwise replace the first, and its stars could fade.
   options = cli.read<Options>("starfit", reject_repeats: true) catch e { return cli.report(e) }
   run(options) catch failure {
