@@ -39,6 +39,7 @@
   draws. The report shows a dash, and the summary's best and worst leave that tile out.
 - The warning about a wide merge comes when light is carried more than ten times the separation.
 - In the summary, the warning and report.txt, a control character in an id is shown as U+FFFD.
+- A saved sky is a success. If the summary can't be printed, a warning says that it's in report.txt.
 - The first mistake in an input stops the run, and no row is ever skipped. That includes a repeated
   id, an id that the catalog lacks, a row of over 1 MiB, and a total brightness of 2^63 or more.
 - An option that's given twice is refused. Several files of labels or lines have to be joined first.

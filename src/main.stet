@@ -96,9 +96,14 @@ fn run(options: Options) {
     fail OutputTaken {}
   }
 
-  for line in findings.summary.lines() { Console.print(line) }
-  if findings.warning is some(warning) { io.print_error("starfit: warning: {warning}") }
+  io.write_stdout(findings.summary) catch unprinted {
+    warn("the summary is only in report.txt, since it couldn't be printed: {unprinted.unquoted()}")
+  }
+
+  if findings.warning is some(warning) { warn(warning) }
 }
+
+fn warn(message: Str) { io.print_error("starfit: warning: {message}") }
 
 fn read_overlays(options: Options, ids: Set<Text>) -> List<Overlay> {
   claim if succeeds {
