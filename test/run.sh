@@ -32,13 +32,25 @@ done
 expect_exit 2 fit --out sky
 expect_text err 'already exists'
 
+# These names are refused before the catalog is read, so it needn't exist.
+fit_nothing() { "$PROGRAM" absent.csv --date 2027-03-01 --limit 5 --separation 60 "$@"; }
+
 # A link isn't replaced, even if it leads to an empty folder or to nothing.
 mkdir target
 for target in target missing; do
   ln -s "$target" link
-  expect_exit 2 fit --out link
+  expect_exit 2 fit_nothing --out link
+  expect_text err 'link is a link'
   test "$(readlink link)" = "$target"
   rm link
+done
+
+# Nor is an empty folder that's named by a dot.
+fit_in_target() (cd target && fit_nothing "$@")
+for folder in . ./ .// ../target/. new/.; do
+  expect_exit 2 fit_in_target --out "$folder"
+  expect_text err "doesn't end in a folder's name"
+  test -z "$(ls -A target)"
 done
 
 # Someone fills the folder after the command has found it free. The catalog is a pipe, so the writer
