@@ -44,4 +44,5 @@
   id, an id that the catalog lacks, a row of over 1 MiB, and a total brightness of 2^63 or more.
 - An option that's given twice is refused. Several files of labels or lines have to be joined first.
 - Spaces around ids, numbers and column names are ignored. Ids are otherwise compared exactly.
-- If `--out` names a link, it's refused as taken, even if the link leads to an empty folder.
+- An empty folder given as `--out` is replaced and not filled, so it loses its group and access list,
+  and a shell that's in it has to enter it again. It can't be named by a link or by `.`.

@@ -1,6 +1,7 @@
 // The command: it reads the inputs, builds the dome's sky, and saves it.
 import cli
 import error
+import file_details
 import file_trees
 import io
 import system
@@ -55,7 +56,12 @@ Options is cli.Cli {
 // The same years as a date can have.
 type Epoch = F64 where 0.0 <= it < 10_000.0, "has to be a year from 0 to 9999"
 
-data OutputTaken {}
+// Why the sky can't be saved under the name that was given.
+table BadOutput | message: Str {
+  taken         | "already exists. Choose a new folder"
+  link          | "is a link. Name the folder that it leads to"
+  unnamed       | "doesn't end in a folder's name. Choose a new folder, such as sky"
+}
 
 fn run(options: Options) {
   // The sky is built from all the catalog's stars, as the options say, and only what's used is
@@ -77,7 +83,7 @@ fn run(options: Options) {
   claim succeeds == (output.save returned _)
 
   // Saving would refuse too, but only after all the work.
-  if is_taken(options.out.path()) { fail OutputTaken {} }
+  check_output(options.out)
 
   var source = catalog.read(options.catalog.path(), sky.years_between(options.epoch, options.date))
   drawn_over = read_overlays(options, source.ids)
@@ -93,7 +99,7 @@ fn run(options: Options) {
     drawn_over,
     findings.full_text(),
   ) catch error.Error { code: "exists", .. } {
-    fail OutputTaken {}
+    fail BadOutput.taken
   }
 
   io.write_stdout(findings.summary) catch unprinted {
@@ -121,9 +127,18 @@ fn read_overlays(options: Options, ids: Set<Text>) -> List<Overlay> {
   found
 }
 
-fn is_taken(folder: Path) -> Bool {
-  found = io.stat(folder) else return false
-  found.kind is not :folder or not io.list_names(folder).is_empty()
+fn check_output(out: cli.File) {
+  if file_details.metadata(out.path(), follow: false) is some(found) {
+    if found.kind is :link { fail BadOutput.link }
+    if found.kind is not :folder or not io.list_names(out.path()).is_empty() {
+      fail BadOutput.taken
+    }
+  }
+
+  // The finished folder is renamed into place, which takes a name.
+  if out.text().split('/').filter(name => not name.is_empty()).last() is some("." | "..") {
+    fail BadOutput.unnamed
+  }
 }
 
 fn report_overfull(overfull: Overfull, limit: Limit) -> u8 {
@@ -153,7 +168,7 @@ fn main() -> u8 {
       Overfull(overfull) => report_overfull(overfull, options.limit)
       BadInput(mistake) => report_error(2, mistake.message)
       io.Error(unreadable) => report_error(2, unreadable.unquoted())
-      OutputTaken(_) => report_error(2, "{options.out.text()} already exists. Choose a new folder")
+      BadOutput(reason) => report_error(2, "{options.out.text()} {reason.message}")
       error.Error(unsaved) => report_error(3, "couldn't save {options.out.text()}: {unsaved}")
     }
   }
