@@ -264,6 +264,17 @@ test "the report says how faint each tile goes" with scenarios {
   })
 }
 
+test "the summary's worst depth doesn't hide a tile that lost its brightest point" with scenarios {
+  with_tool(() => {
+    write_file("labels.csv", "star\nfaint\n")
+    expect run_command("{fit} --limit 1 -o sky --labels labels.csv").stdout
+      .lines()
+      .has(
+        "Depth:      3 at best, none at worst, as pinned points crowd out the brightest in 1 tile"
+      )
+  })
+}
+
 test "a catalog with no stars makes a dark sky" with scenarios {
   with_tool(() => {
     write_file("stars.csv", stars.lines()[0])
