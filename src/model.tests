@@ -261,8 +261,17 @@ fn totals_of(stars: [Star], tiles: [Tile]) -> List<Text> {
   ]
 
   depths = tiles.filter_map(tile => tile.depth()).sorted()
-  if depths.last() is some(worst) {
-    lines.push("Depth:      {depths[0].with_commas()} at best, {worst.with_commas()} at worst")
+  best = if depths.first() is some(depth) { depth.with_commas() } else { "none" }
+  crowded = tiles.count(
+    tile => tile.faded.any(lost => tile.drawn.all(kept => kept.brightness < lost.brightness))
+  )
+  if crowded > 0 {
+    reason = "pinned points crowd out the brightest in {crowded.with_noun("tile", "tiles")}"
+    lines.push("Depth:      {best} at best, none at worst, as {reason}")
+  } else if depths.last() is some(worst) {
+    // Whatever the tiles say, the team has to be able to trust this for the whole sky.
+    expect faded.all(lost => lost.brightness <= worst)
+    lines.push("Depth:      {best} at best, {worst.with_commas()} at worst")
   }
 
   lines
