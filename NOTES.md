@@ -36,7 +36,8 @@
   `from` edges and not its `to` edges, except for the north pole. Empty tiles are written too.
 - Star numbers count from 1 through the tiles in order. They change when the inputs or options do.
 - A tile has no depth if it's empty, or if its glow has a point that's brighter than all that it
-  draws. The report shows a dash, and the summary's best and worst leave that tile out.
+  draws. The report shows a dash. The summary leaves out an empty tile, but counts the other kind,
+  and gives the worst depth as none.
 - The warning about a wide merge comes when light is carried more than ten times the separation.
 - In the summary, the warning and report.txt, a control character in an id is shown as U+FFFD.
 - A saved sky is a success. If the summary can't be printed, a warning says that it's in report.txt.

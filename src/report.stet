@@ -81,10 +81,7 @@ fn summary(source: Catalog, dome: Dome, overlays: [Overlay]) -> Text {
 
     """
 
-  depths = dome.tiles.filter_map(tile => tile.depth())
-  if (depths.min(), depths.max()) is (some(deepest), some(shallowest)) {
-    text.add("Depth:      {deepest.with_commas()} at best, {shallowest.with_commas()} at worst\n")
-  }
+  if depth_range(dome) is some(range) { text.add("Depth:      {range}\n") }
 
   for overlay in overlays {
     left_out = overlay.rows.count(row => row.is_collapsed(dome.merged))
@@ -97,6 +94,20 @@ fn summary(source: Catalog, dome: Dome, overlays: [Overlay]) -> Text {
   }
 
   text
+}
+
+// Returns none if the sky is empty. A tile that has glow but no depth is the worst of all.
+fn depth_range(dome: Dome) -> Text? {
+  depths = dome.tiles.filter_map(tile => tile.depth())
+  best = if depths.min() is some(deepest) { deepest.with_commas() } else { "none" }
+  crowded = dome.tiles.count(tile => not tile.faded.is_empty() and tile.depth() is none)
+  if crowded > 0 {
+    reason = "pinned points crowd out the brightest in {crowded.with_noun("tile", "tiles")}"
+    return "{best} at best, none at worst, as {reason}"
+  }
+
+  worst = try depths.max()
+  "{best} at best, {worst.with_commas()} at worst"
 }
 
 fn depth_table(dome: Dome) -> Text {
