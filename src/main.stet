@@ -70,14 +70,18 @@ fn run(options: Options) {
     limit == options.limit
       and reach == space.reach_of(options.separation)
       and any Grid.new(bands) returned cut { bands == options.bands and grid == cut }
-      and any catalog.read(_, _) returned listed {
-        any read_overlays(_, _) returned used { overlays.are_pinned_for(used, listed.stars, stars) }
+      and any catalog.read(_, years) returned listed {
+        identical(years, sky.years_between(options.epoch, options.date))
+          and any read_overlays(_, ids) returned used {
+            identical(ids, listed.ids) and overlays.are_pinned_for(used, listed.stars, stars)
+          }
       }
   }
 
-  claim before output.save(_, saved, _, written, _) {
+  claim before output.save(_, saved, ids, written, _) {
     any dome.build(_, _, _, _) returned whole { saved == whole }
       and any read_overlays(_, _) returned used { written == used }
+      and any catalog.read(_, _) returned listed { identical(ids, listed.ids) }
   }
 
   claim succeeds == (output.save returned _)
@@ -119,6 +123,14 @@ fn read_overlays(options: Options, ids: Set<Text>) -> List<Overlay> {
   claim if succeeds {
     result.any(overlay => overlay.kind is :labels) == (options.labels is not none)
       and result.any(overlay => overlay.kind is :lines) == (options.lines is not none)
+  }
+
+  // Each file is read against these ids, and is passed on whole.
+  claim before overlays.read(_, _, known) { identical(known, ids) }
+  claim if succeeds {
+    every overlay in result {
+      any overlays.read(_, _, _) returned whole { overlay == whole }
+    }
   }
 
   var found = List<Overlay>()

@@ -13,6 +13,9 @@ const chunk_bytes = 1 << 16
 pub fn save(folder: Path, dome: Dome, ids: Set<Text>, overlays: [Overlay], report: Str) {
   proved require every overlay in overlays { overlay.is_drawn_in(dome) }
 
+  // No failure is hidden, and none is made up once the folder is there.
+  claim succeeds == (file_trees.save_tree_with returned _)
+
   numbers = Numbers(dome)
   options = system.TreeOptions {
     max_total_bytes: Size.largest(),
