@@ -21,6 +21,16 @@ data Band { first_tile: Size, tile_count: TilesInBand }
 // Tiles are numbered from 0, eastward in each band, and the bands go from south to north.
 pub type Grid { bands: List<Band>, pub readonly tiles: List<Bounds> }
   claim 1 <= @bands.size <= 360 and are_listed(@bands, @bands.size, @tiles)
+  claim are_in_order(@tiles)
+
+// Whether each tile is wholly north or east of all the earlier ones, so that none overlap.
+spec fn are_in_order(tiles: [Bounds]) -> Bool {
+  every j in 0..tiles.size {
+    every i in 0..j {
+      tiles[i].dec_to <= tiles[j].dec_from < quarter_turn or tiles[i].ra_to <= tiles[j].ra_from
+    }
+  }
+}
 
 // Whether each of these bands leads to its own tiles.
 spec fn are_listed(bands: [Band], band_count: Int, tiles: [Bounds]) -> Bool {
@@ -41,9 +51,15 @@ spec fn is_piece(bounds: Bounds, rows: Int, row: Int, columns: Int, column: Int)
 }
 
 pub fn Grid.new(band_count: BandCount) -> Grid {
+  claim result.bands.size == band_count
+
   var bands = List<Band>(), tiles = List<Bounds>()
   for row in 0..band_count {
     invariant bands.size == row and are_listed(bands, band_count, tiles)
+    invariant are_in_order(tiles)
+    invariant every bounds in tiles {
+      bounds.dec_to <= (half_turn * row).ceil_div(band_count) - quarter_turn
+    }
 
     dec_from = edge(half_turn, band_count, row) - quarter_turn
     dec_to = edge(half_turn, band_count, row + 1) - quarter_turn
@@ -63,6 +79,7 @@ pub fn Grid.new(band_count: BandCount) -> Grid {
 pub fn Grid.tile_of(self, position: Position) -> Size {
   claim never panics
   claim result < @tiles.size and @tiles[result].covers(position)
+  claim every other, bounds in @tiles { other == result or not bounds.covers(position) }
 
   band = if position.dec == quarter_turn {
     @bands[@bands.size - 1]
