@@ -81,6 +81,21 @@ pub fn rank(brightness: Brightness, position: Position) -> (Int, Int, Int) {
   (-brightness, position.dec, position.ra)
 }
 
+// The brighter comes first, then the southern one, then the one with the lower right ascension.
+spec fn may_precede(light: Int, at: Position, other_light: Int, other_at: Position) -> Bool {
+  if light != other_light { return light > other_light }
+  if at.dec != other_at.dec { return at.dec < other_at.dec }
+  at.ra <= other_at.ra
+}
+
+spec fn Star.may_lead(self, other: Star) -> Bool {
+  may_precede(@brightness, @position, other.brightness, other.position)
+}
+
+pub spec fn Point.may_lead(self, other: Point) -> Bool {
+  may_precede(@brightness, @position, other.brightness, other.position)
+}
+
 // Whether each star has a point, which is pinned if the star is, and stands on its brightest star.
 pub spec fn are_members(stars: [Star], points: [Point], point_of: [Size]) -> Bool {
   point_of.size <= stars.size
@@ -93,7 +108,7 @@ pub spec fn are_members(stars: [Star], points: [Point], point_of: [Size]) -> Boo
     and every index, id in point_of {
       id < points.size
         and (points[id].is_pinned or not stars[index].is_pinned)
-        and stars[index].brightness <= stars[points[id].brightest_star].brightness
+        and stars[points[id].brightest_star].may_lead(stars[index])
     }
 }
 

@@ -85,23 +85,15 @@ pub spec fn Tile.is_fitted(self, limit: Int) -> Bool {
     and are_no_brighter(@faded, @points)
 }
 
-// Only a pin lets a point stay while a brighter one fades.
+// Only a pin lets a point stay while one that comes before it fades.
 pub spec fn are_no_brighter(faded: [Point], points: [Point]) -> Bool {
   every lost in faded {
-    every kept in points { kept.is_pinned or lost.brightness <= kept.brightness }
+    every kept in points { kept.is_pinned or kept.may_lead(lost) }
   }
 }
 
 pub spec fn are_brightest_first(points: [Point]) -> Bool {
   every j in 0..points.size {
-    every i in 0..j { may_precede(points[i], points[j]) }
+    every i in 0..j { points[i].may_lead(points[j]) }
   }
-}
-
-// The brighter point comes first, then the southern one, then the one with the lower right
-// ascension.
-spec fn may_precede(a: Point, b: Point) -> Bool {
-  if a.brightness != b.brightness { return a.brightness > b.brightness }
-  if a.position.dec != b.position.dec { return a.position.dec < b.position.dec }
-  a.position.ra <= b.position.ra
 }
