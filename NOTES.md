@@ -8,6 +8,13 @@
   choice is to bound each merge, and leave some close pairs in different points.
 - **What if labels and lines need more points than a tile holds?** Two of the spec's rules then
   conflict. The command breaks neither: it names the tiles, and writes nothing.
+- **What if a star that a label or a line uses is too close to another?** "Close pairs merge" and
+  "always remain points" then pull apart. They merge, and the point that they share is always drawn.
+  So two labels can lead to one point, a label can move to a brighter neighbor, and a line can
+  shrink to nothing. The other choice is to keep such stars out of merges.
+- **Should `--out` fill an existing empty folder, or follow a link to one?** It does neither, since
+  the sky only appears all at once if a finished folder is renamed into place. The other choices are
+  to write into the folder, where the dome could see half a sky, and to trust where a link leads.
 - **Which tiles and file formats does the dome load?** The spec doesn't say. The tiles are bands of
   declination, cut into pieces of nearly equal area, and all the data is CSV.
 
@@ -25,11 +32,11 @@
 - A star moves in a straight line across the line of sight, to midnight UTC at the start of the
   show's date. The coordinates stay in the catalog's frame, with no precession.
 - A blank motion counts as none. A motion of more than a full turn a year is refused as a mistake.
-- Positions are rounded to a ten-millionth of a degree before stars are merged or put in tiles.
+- Positions are rounded to a ten-millionth of a degree before stars are merged or put in tiles. So a
+  pair that's within half a milliarcsecond of the separation may fall on either side of it.
 - Stars merge before any become glow, so faint stars that merge can outshine a brighter single one.
-- Stars that labels or lines use merge like any others, so two labels can lead to one point.
-- A line whose ends merge into one point is left out, and listed in the report. Every other label
-  and line is kept in its order, even if merging makes two of them the same.
+- A line whose ends are one star, or merge into one point, is left out and listed in the report.
+  Every other label and line is kept in its order, even if merging makes two of them the same.
 - Of two stars or points that are equally bright, the southern one comes first, and then the one
   with the lower right ascension. So the order of the catalog's rows doesn't change the tiles.
 - Tiles are numbered from 0, eastward in each band, from the south pole up. A tile includes its
@@ -47,3 +54,4 @@
 - Spaces around ids, numbers and column names are ignored. Ids are otherwise compared exactly.
 - An empty folder given as `--out` is replaced and not filled, so it loses its group and access list,
   and a shell that's in it has to enter it again. It can't be named by a link or by `.`.
+- A run that's killed may leave `.partial-tree-of-NAME` beside `--out`. The next save removes it.

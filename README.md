@@ -26,7 +26,7 @@ Build it with `stet release -o out/starfit`, and try it on a rough catalog of th
 | `--date` | The day of the show. |
 | `--separation` | Stars that are this many arcseconds apart, or closer, merge. |
 | `--limit` | The most points that a tile can hold. |
-| `--out` | The folder to write. It has to be new or empty, in a folder that exists. |
+| `--out` | The folder to write. It has to be new or empty, in a folder that exists, and not a link or `.`. |
 | `--labels`, `--lines` | Optional. The stars that they use always stay points. |
 | `--epoch` | The Julian year of the catalog's positions: 2000 by default, and 2016 for Gaia DR3. |
 | `--bands` | Rows of tiles from pole to pole, from 1 to 360. The default, 18, makes 412 tiles of about 10° by 10°. |
@@ -67,12 +67,13 @@ The sky:
 - Two stars are in the same point just when they're close, or a chain of close pairs links them,
   whatever their tiles. Closeness is measured between places in three dimensions. Turning positions
   and the separation into those places and a distance is only tested.
-- Each point stands on its brightest star, inside its tile's bounds.
+- Each point stands on its brightest star, inside its tile's bounds and no other tile's.
 - No tile draws more than its limit. A point only becomes glow if its tile is full, and only points
   that labels or lines use are drawn in place of a brighter one.
 - Building the sky is refused just when labels and lines need more points than the limit in some
   tile. The refusal lists just those tiles, and what each one needs. Its wording is only tested.
-- A tile's points are brightest first, with ties in the order that NOTES.md gives.
+- A tile's points are brightest first. Ties go as NOTES.md says, both in that order and in which
+  star leads a point and which points fade.
 - A tile's depth is the brightness of its faintest point that nothing in its glow outshines, and it
   only has no depth if there's no such point. Printing it in the report is only tested.
 
@@ -90,8 +91,10 @@ Numbers, labels and lines:
 
 The command:
 
-- The sky that it saves is built from all the stars that it read, with the limit, separation and
-  bands that were asked for. It only succeeds if saving did.
+- The sky that it saves is built from all the stars, labels and lines that it read, with the limit,
+  separation and number of bands that were asked for. That each option's file is the one that's
+  read is only tested.
+- Once the options are accepted, it exits with 0 just when saving the folder succeeded.
 - It only writes files through the library's call that saves a whole folder, and never lets that
   call replace a folder with anything in it. That the call keeps its promise is only tested.
 
@@ -99,8 +102,8 @@ The command:
 
 - Reading the CSV files, with no row left out and each star kept with its id, and moving the stars
   to the date.
-- Which of several equally bright stars leads a point, and which of equally bright points fade.
-- That tiles don't overlap, and have about the same area.
+- That tiles have about the same area.
+- That merging stays fast in a crowd, even one that's ringed by stars just out of its reach.
 - Writing the files, the report and the warning.
 - That the folder is whole or absent after a crash, a failing disk or two runs at once, and that no
   file is overwritten, even one that appears during the run.
