@@ -154,6 +154,8 @@ fn check_output(out: cli.File) {
 }
 
 fn report_overfull(overfull: Overfull, limit: Limit) -> u8 {
+  claim result == 1
+
   for need in overfull.tiles {
     _ = report_error(1, "labels and lines need {need.points} points in tile {need.tile}")
   }
@@ -166,6 +168,8 @@ fn report_overfull(overfull: Overfull, limit: Limit) -> u8 {
 
 // Prints the message on standard error, with any control characters escaped, and returns the code.
 fn report_error(exit_code: u8, message: Str) -> u8 {
+  claim result == exit_code
+
   io.report(exit_code, "starfit: {system.unquoted_line(message)}")
 }
 
