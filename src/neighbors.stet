@@ -140,6 +140,7 @@ fn link_across(
     link_across(edit groups, halves.first, these[..halves.middle], that, those, reach)
     link_across(edit groups, halves.second, these[halves.middle..], that, those, reach)
   } else if that.halves is none or these.size == 1 {
+    // Either both are small, or they're two close spots, which this joins once and for all.
     link_each_pair(edit groups, these, those, reach)
   } else {
     (first, rest) = (these[..1], these[1..])
