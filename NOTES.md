@@ -1,44 +1,41 @@
 # Notes
 
 ## Open questions
-- **Should a chain of close stars become one point?** If A is close to B and B to C, but A isn't
-  close to C, then "close pairs merge" can only hold if all three merge, so they do. In a field so
-  crowded that nearly every star has a close neighbor, one point can then gather light from far
-  away. The report gives the widest merge, and the command warns when it's very wide. The other
-  choice is to bound each merge, and leave some close pairs in different points.
-- **What if labels and lines need more points than a tile holds?** Two of the spec's rules then
-  conflict. The command breaks neither: it names the tiles, and writes nothing.
-- **What if a star that a label or a line uses is too close to another?** "Close pairs merge" and
-  "always remain points" then pull apart. They merge, and the point that they share is always drawn.
-  So two labels can lead to one point, a label can move to a brighter neighbor, and a line can
-  shrink to nothing. The other choice is to keep such stars out of merges.
-- **Should `--out` fill an existing empty folder, or follow a link to one?** It does neither, since
-  the sky only appears all at once if a finished folder is renamed into place. The other choices are
-  to write into the folder, where the dome could see half a sky, and to trust where a link leads.
-- **Which tiles and file formats does the dome load?** The spec doesn't say. The tiles are bands of
-  declination, cut into pieces of nearly equal area, and all the data is CSV.
+None.
 
 ## Rules that must always hold
 1. No light is lost or counted twice: each star's brightness goes to one point or to one glow.
 2. A star that a label or a line uses is always part of a point, and the label or line leads to it.
 3. No tile holds more points than its limit.
 4. Stars that are too close to tell apart on the show's date become one point, wherever they are,
-   even across a tile's edge or at a pole.
+   even across a tile's edge or at a pole. A close pair is only parted in a chain that `--max-shift`
+   splits.
 5. Only the faintest points become glow, and only when their tile is full.
 6. Each point is where its brightest star is on the show's date, in the tile that covers that place.
 7. The dome never gets half a sky, and no existing file is overwritten.
+8. No two points are within the separation of each other, even across a tile's edge or at a pole.
+9. With `--max-shift`, no star's light is merged into a point that's farther away than that, and no
+   label or line end moves farther than the separation.
 
 ## Other rules
+- Stars that are linked by close pairs are a chain. Without `--max-shift`, each chain is one point.
+- With `--max-shift`, a chain is split if it has a star beyond the max shift from its brightest
+  star, or one that a label or a line uses beyond the separation. Its brightest star then takes
+  those within the separation, the brightest that's left does the same, and so on.
+- A star that a label or a line uses merges like any other, and has no priority in a split. So two
+  labels can lead to one point, and a label can move to a brighter neighbor.
 - A star moves in a straight line across the line of sight, to midnight UTC at the start of the
   show's date. The coordinates stay in the catalog's frame, with no precession.
 - A blank motion counts as none. A motion of more than a full turn a year is refused as a mistake.
 - Positions are rounded to a ten-millionth of a degree before stars are merged or put in tiles. So a
-  pair that's within half a milliarcsecond of the separation may fall on either side of it.
+  pair that's within half a milliarcsecond of the separation may fall on either side of it. The
+  max shift is measured in the same way.
 - Stars merge before any become glow, so faint stars that merge can outshine a brighter single one.
 - A line whose ends are one star, or merge into one point, is left out and listed in the report.
   Every other label and line is kept in its order, even if merging makes two of them the same.
 - Of two stars or points that are equally bright, the southern one comes first, and then the one
   with the lower right ascension. So the order of the catalog's rows doesn't change the tiles.
+  Of two stars that are also in the same place, the one in the earlier row names the point or chain.
 - Tiles are numbered from 0, eastward in each band, from the south pole up. A tile includes its
   `from` edges and not its `to` edges, except for the north pole. Empty tiles are written too.
 - Star numbers count from 1 through the tiles in order. They change when the inputs or options do.
@@ -46,6 +43,9 @@
   draws. The report shows a dash. The summary leaves out an empty tile, but counts the other kind,
   and gives the worst depth as none.
 - The warning about a wide merge comes when light is carried more than ten times the separation.
+  It suggests `--max-shift`, and never comes with that option.
+- With `--max-shift`, the summary counts the chains that were split, and chains.csv lists them, even
+  if there are none. Chains with equally many stars follow their brightest stars' rows.
 - In the summary, the warning and report.txt, a control character in an id is shown as U+FFFD.
 - A saved sky is a success. If the summary can't be printed, a warning says that it's in report.txt.
 - The first mistake in an input stops the run, and no row is ever skipped. That includes a repeated
