@@ -34,7 +34,11 @@ pub fn merge(stars: [Star], reach: Reach) -> Merged {
   claim close_pairs_merge(stars, result.point_of, reach)
   claim unlinked_stars_stay_apart(stars, result.point_of, reach)
 
-  groups = neighbors.find_groups(stars.map(star => Place.of(star.position)), reach)
+  gather(stars, neighbors.find_groups(stars.map(star => Place.of(star.position)), reach))
+}
+
+// Makes a point of each group. `groups` has, for each star, the index of the first in its group.
+pub fn gather(stars: [Star], groups: [Size]) -> Merged {
   var points = List<Point>(), point_of = List<Size>()
   for index, star in stars {
     invariant point_of.size == index
