@@ -3,8 +3,14 @@ import ./leaders
 import ./merging { Merged, Star }
 import ./space { Place, Reach }
 
+// Merges the stars. With no max shift, each chain is one point, however long it is.
+pub fn merge(stars: [Star], reach: Reach, max_shift: Reach?) -> Merged {
+  whole = merging.merge(stars, reach)
+  if max_shift is some(shift) { split(stars, whole, reach, shift) } else { whole }
+}
+
 // `whole` has one point for each chain.
-pub fn split(stars: [Star], whole: Merged, reach: Reach, max_shift: Reach) -> Merged {
+fn split(stars: [Star], whole: Merged, reach: Reach, max_shift: Reach) -> Merged {
   is_wide = find_wide(stars, whole, reach, max_shift)
   var loose = List<Size>()
   for index, chain in whole.point_of {

@@ -1,4 +1,5 @@
 // The whole sky as the dome will show it: merged, shared out among the tiles, and fitted to them.
+import ./chains
 import ./grid { Grid }
 import ./merging { Merged, Point, Star }
 import ./space { Reach }
@@ -21,9 +22,15 @@ pub data Overfull { tiles: List<Need> }
 pub data Need { tile: Size, points: Size }
 
 // The brightness of all the stars together has to fit in an Int.
-pub fn build(stars: [Star], grid: Grid, reach: Reach, limit: Limit) -> Dome {
+pub fn build(
+  stars: [Star],
+  grid: Grid,
+  reach: Reach,
+  limit: Limit,
+  max_shift: Reach? = none,
+) -> Dome {
   // A sky is only refused if it can't be shown, and then the tiles at fault are named.
-  claim if merging.merge(stars, reach) returns sky {
+  claim if chains.merge(stars, reach, max_shift) returns sky {
     if has_room(sky.points, grid, limit) {
       succeeds and result.merged == sky and result.grid == grid
     } else {
@@ -43,7 +50,7 @@ pub fn build(stars: [Star], grid: Grid, reach: Reach, limit: Limit) -> Dome {
   }
 
   claim if succeeds {
-    merging.close_pairs_merge(stars, result.merged.point_of, reach)
+    (max_shift is not none or merging.close_pairs_merge(stars, result.merged.point_of, reach))
       and merging.unlinked_stars_stay_apart(stars, result.merged.point_of, reach)
   }
 
@@ -66,7 +73,7 @@ pub fn build(stars: [Star], grid: Grid, reach: Reach, limit: Limit) -> Dome {
     }
   }
 
-  merged = merging.merge(stars, reach)
+  merged = chains.merge(stars, reach, max_shift)
   fitted = fit_all(merged.points, grid, limit)
   prove every index, tile in fitted { draws_its_own(index, tile, merged.points, grid) } by {
     share_is_its_own(index, tile, merged.points, grid)

@@ -39,17 +39,21 @@ data Options {
   date: time.Date,         // the day of the show, such as 2027-03-01
   limit: Limit,            // the most stars that a tile can hold
   separation: Separation,  // merge stars that are this close or closer
+  max_shift: Separation?,  // split a chain of close stars that reaches farther than this
   labels: cli.File?,       // CSV with a column called star
   lines: cli.File?,        // CSV with columns called from and to
   epoch: Epoch = 2000.0,   // the year of the catalog's positions
   bands: BandCount = 18,   // rows of tiles from pole to pole
 }
+  where max_shift is none or (max_shift is some(shift) and shift >= separation),
+    "--max-shift can't be less than --separation"
 
 Options is cli.Cli {
   catalog as "CATALOG"
   out as "-o --out FOLDER"
   date as "--date DATE"
   separation as "--separation ARCSECONDS"
+  max_shift as "--max-shift ARCSECONDS"
   epoch as "--epoch YEAR"
 }
 
@@ -66,9 +70,10 @@ table BadOutput | message: Str {
 fn run(options: Options) {
   // The sky is built from all the catalog's stars, as the options say, and only what's used is
   // pinned.
-  claim before dome.build(stars, grid, reach, limit) {
+  claim before dome.build(stars, grid, reach, limit, max_shift) {
     limit == options.limit
       and reach == space.reach_of(options.separation)
+      and max_shift == options.max_shift.map(shift => space.reach_of(shift))
       and any Grid.new(bands) returned cut { bands == options.bands and grid == cut }
       and any catalog.read(_, years) returned listed {
         identical(years, sky.years_between(options.epoch, options.date))
@@ -79,7 +84,7 @@ fn run(options: Options) {
   }
 
   claim before output.save(_, saved, ids, written, _) {
-    any dome.build(_, _, _, _) returned whole { saved == whole }
+    any dome.build(_, _, _, _, _) returned whole { saved == whole }
       and any read_overlays(_, _) returned used { written == used }
       and any catalog.read(_, _) returned listed { identical(ids, listed.ids) }
   }
@@ -94,7 +99,8 @@ fn run(options: Options) {
   overlays.pin(edit source.stars, drawn_over)
 
   reach = space.reach_of(options.separation)
-  built = dome.build(source.stars, Grid(options.bands), reach, options.limit)
+  max_shift = options.max_shift.map(shift => space.reach_of(shift))
+  built = dome.build(source.stars, Grid(options.bands), reach, options.limit, max_shift)
   findings = Report(source, built, drawn_over, options.separation)
   output.save(
     options.out.path(),

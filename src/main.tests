@@ -75,6 +75,14 @@ test "an option that's out of range is refused" with scenarios {
     "--bands 361",
     "--separation -1",
     "--separation NaN",
+    "--max-shift 19.9",
+    "--max-shift -1",
+    "--max-shift 648000.1",
+    "--max-shift NaN",
+    "--max-shift inf",
+    "--max-shift far",
+    "--max-shift 30 --max-shift 30",
+    "--max-shift",
     "--epoch 1e9",
     "--date 2027-02-30",
   )

@@ -10,8 +10,17 @@ const degree = 10_000
 
 data Place { ra: Int, dec: Int }
 
-// The command's options. The separation is in arcseconds.
-data Show { year: Int, month: Int, day: Int, epoch: F64, bands: Int, separation: F64, limit: Int }
+// The command's options. The separation and the max shift are in arcseconds.
+data Show {
+  year: Int,
+  month: Int,
+  day: Int,
+  epoch: F64,
+  bands: Int,
+  separation: F64,
+  limit: Int,
+  max_shift: F64? = none,
+}
 
 // The model chooses where a star is on the show's date, and works back to the motion that takes it
 // there. So it can put a moving star exactly on an edge, or on another star.
@@ -52,6 +61,11 @@ fn random_show(edit rng: random.Rng) -> Show {
     ]),
     limit: rng.between(1, 8),
   }
+}
+
+// An odd multiple keeps the separation's half.
+fn random_max_shift(edit rng: random.Rng, separation: F64) -> F64 {
+  min(separation * pick(edit rng, [1.0, 1.0, 3.0, 5.0, 10_001.0]), 648_000.0)
 }
 
 // A pole or a tile's corner.
@@ -110,6 +124,7 @@ fn Show.years(self) -> F64 {
 fn Show.options(self) -> Text {
   date = "{@year.zero_pad(4)}-{@month.zero_pad(2)}-{@day.zero_pad(2)}"
   "--date {date} --epoch {@epoch} --bands {@bands} --limit {@limit} --separation {@separation}"
+    + if @max_shift is some(shift) { " --max-shift {shift}" } else { "" }
 }
 
 // The motion is the star's place on the plane that touches the sky where it's listed, which is what
@@ -136,7 +151,7 @@ fn is_near(star: Star, group: [Star], separation: F64) -> Bool {
   group.any(other => arcseconds_between(star.place, other.place) <= max(separation, 1e-9))
 }
 
-fn points_of(stars: [Star], pinned: [Int], separation: F64) -> List<Point> {
+fn chains_of(stars: [Star], separation: F64) -> List<List<Star>> {
   var groups = List<List<Star>>()
   for star in stars {
     joined = groups.filter(group => is_near(star, group, separation)).flat_map(group => group)
@@ -144,9 +159,36 @@ fn points_of(stars: [Star], pinned: [Int], separation: F64) -> List<Point> {
     groups.push(joined + [star])
   }
 
-  groups.map(group => Point {
+  groups
+}
+
+fn brightest_of(stars: [Star]) -> Star {
+  stars.sorted_by(star => (-star.brightness, star.place.dec, star.place.ra, star.id))[0]
+}
+
+// Returns the stars of each point that the chain becomes.
+fn pieces_of(chain: [Star], pinned: [Int], show: Show) -> List<List<Star>> {
+  max_shift = show.max_shift else return [chain]
+  head = [brightest_of(chain)]
+  if chain.all(star => is_near(star, head, max_shift))
+      and chain.all(star => not pinned.has(star.id) or is_near(star, head, show.separation)) {
+    return [chain]
+  }
+
+  var pieces = List<List<Star>>(), left = copy chain
+  while not left.is_empty() {
+    leader = [brightest_of(left)]
+    pieces.push(left.filter(star => is_near(star, leader, show.separation)))
+    left.retain(star => not is_near(star, leader, show.separation))
+  }
+
+  pieces
+}
+
+fn points_of(chains: [List<Star>], pinned: [Int], show: Show) -> List<Point> {
+  chains.flat_map(chain => pieces_of(chain, pinned, show)).map(group => Point {
     stars: group,
-    place: group.sorted_by(star => (-star.brightness, star.place.dec, star.place.ra))[0].place,
+    place: brightest_of(group).place,
     brightness: group.sum(star => star.brightness),
     is_pinned: group.any(star => pinned.has(star.id)),
   })
@@ -330,9 +372,7 @@ fn check_report(summary: Str, table_rows: [Text], left_out: [(Int, Int)]) {
   expect rows[heading + 1..] == expected + left_out.map(((from, to)) => "s{from} to s{to}")
 }
 
-test "the command does what the model does" (seed: u64) with scenarios {
-  var rng = random.new(seed)
-  show = random_show(edit rng)
+fn check_random_sky(edit rng: random.Rng, show: Show) {
   stars = random_stars(edit rng, show)
   labels = List.filled_by(rng.below(4), _ => rng.below(stars.size))
   lines = List.filled_by(rng.below(5), _ => (rng.below(stars.size), rng.below(stars.size)))
@@ -342,7 +382,8 @@ test "the command does what the model does" (seed: u64) with scenarios {
   label_file = "star\n" + labels.map(id => "s{id}\n").join("")
   line_file = "from,to\n" + lines.map(((from, to)) => "s{from},s{to}\n").join("")
   pinned = labels + lines.map(line => line.0) + lines.map(line => line.1)
-  tiles = tiles_of(points_of(stars, pinned, show.separation), show)
+  chains = chains_of(stars, show.separation)
+  tiles = tiles_of(points_of(chains, pinned, show), show)
 
   scenarios.run(
     main.main,
@@ -376,4 +417,17 @@ test "the command does what the model does" (seed: u64) with scenarios {
       check_report(result.stdout, depth_rows(tiles, show.bands), left_out)
     },
   )
+}
+
+test "the command does what the model does" (seed: u64) with scenarios {
+  var rng = random.new(seed)
+  show = random_show(edit rng)
+  check_random_sky(edit rng, show)
+}
+
+test "with a max shift, the command does what the model does" (seed: u64) with scenarios {
+  var rng = random.new(seed)
+  var show = random_show(edit rng)
+  show.max_shift = random_max_shift(edit rng, show.separation)
+  check_random_sky(edit rng, show)
 }
