@@ -3,10 +3,19 @@ import ./leaders
 import ./merging { Merged, Star }
 import ./space { Place, Reach }
 
+// A chain that was split. `arcseconds` is the distance from its brightest star to its farthest.
+pub data Chain { brightest_star: Size, stars: Size, points: Size, arcseconds: F64 }
+
+// `split_chains` has the one with the most stars first. It's none if there was no max shift.
+pub data Outcome { merged: Merged, split_chains: List<Chain>? }
+
 // Merges the stars. With no max shift, each chain is one point, however long it is.
-pub fn merge(stars: [Star], reach: Reach, max_shift: Reach?) -> Merged {
+pub fn merge(stars: [Star], reach: Reach, max_shift: Reach?) -> Outcome {
   whole = merging.merge(stars, reach)
-  if max_shift is some(shift) { split(stars, whole, reach, shift) } else { whole }
+  shift = max_shift else return Outcome { merged: whole, split_chains: none }
+  merged = split(stars, whole, reach, shift)
+  split_chains = list_split(stars, whole, merged)
+  Outcome { merged, split_chains }
 }
 
 // `whole` has one point for each chain.
@@ -46,4 +55,28 @@ fn groups_of(leader_of: [Size]) -> List<Size> {
   var first_led_by: List<Size> = List.filled(leader_of.size, 0)
   for index, leader in reverse leader_of { first_led_by[leader] = index }
   leader_of.map(leader => first_led_by[leader])
+}
+
+// Lists the chains in `whole` that are more than one point in `merged`.
+fn list_split(stars: [Star], whole: Merged, merged: Merged) -> List<Chain> {
+  var chains = whole.points.map(point => Chain {
+    brightest_star: point.brightest_star,
+    stars: 0,
+    points: 0,
+    arcseconds: 0.0,
+  })
+
+  for point in merged.points { chains[whole.point_of[point.brightest_star]].points += 1 }
+  for index, id in whole.point_of {
+    edit chain = chains[id]
+    chain.stars += 1
+    if chain.points > 1 {
+      arcseconds = stars[index].position.arcseconds_to(whole.points[id].position)
+      chain.arcseconds = max(chain.arcseconds, arcseconds)
+    }
+  }
+
+  chains.retain(chain => chain.points > 1)
+  chains.sort_by(chain => (-chain.stars, chain.brightest_star))
+  chains
 }

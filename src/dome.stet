@@ -1,5 +1,5 @@
 // The whole sky as the dome will show it: merged, shared out among the tiles, and fitted to them.
-import ./chains
+import ./chains { Chain, Outcome }
 import ./grid { Grid }
 import ./merging { Merged, Point, Star }
 import ./space { Reach }
@@ -8,6 +8,7 @@ import ./tiles { Limit, Tile }
 pub type Dome {
   pub readonly grid: Grid,
   pub readonly merged: Merged,
+  pub readonly split_chains: List<Chain>?,
   pub readonly tiles: List<Tile>,
 }
   claim @tiles.size == @grid.tiles.size
@@ -30,7 +31,7 @@ pub fn build(
   max_shift: Reach? = none,
 ) -> Dome {
   // A sky is only refused if it can't be shown, and then the tiles at fault are named.
-  claim if chains.merge(stars, reach, max_shift) returns sky {
+  claim if chains.merge(stars, reach, max_shift) returns Outcome { merged: sky, .. } {
     if has_room(sky.points, grid, limit) {
       succeeds and result.merged == sky and result.grid == grid
     } else {
@@ -73,13 +74,13 @@ pub fn build(
     }
   }
 
-  merged = chains.merge(stars, reach, max_shift)
+  Outcome { merged, split_chains } = chains.merge(stars, reach, max_shift)
   fitted = fit_all(merged.points, grid, limit)
   prove every index, tile in fitted { draws_its_own(index, tile, merged.points, grid) } by {
     share_is_its_own(index, tile, merged.points, grid)
   }
 
-  Dome { grid, merged, tiles: fitted }
+  Dome { grid, merged, split_chains, tiles: fitted }
 }
 
 fn fit_all(points: [Point], grid: Grid, limit: Limit) -> List<Tile> {

@@ -301,6 +301,22 @@ test "a chain that carries light more than ten separations gets a warning" with 
     expect result.exit_code == 0
     expect result.stdout.contains("widest is {18 * links}.0 arcseconds, from s0 to s{links}")
     expect result.stderr.starts_with("starfit: warning: a chain of close stars") == (links == 12)
+    expect result.stderr.contains("--max-shift") == (links == 12)
+
+    allowed = run_command("{fit} --limit 2 -o allowed --max-shift 216")
+    expect allowed.stdout.contains("widest is {18 * links}.0 arcseconds")
+    expect allowed.exit_code == 0 and allowed.stderr.is_empty()
+  })
+}
+
+test "chains.csv has ids as they were given, and only the summary has commas" with scenarios {
+  with_tool(() => {
+    chain = List.filled_by(2001, i => "\"s, {i}\",10,{F64(i) * 0.005},,,1")
+    write_file("stars.csv", stars.lines()[0] + "\n" + chain.join("\n"))
+    result = run_command("{fit} --limit 2 -o sky --max-shift 20")
+    expect result.stdout.lines()[1] == "Chains:     1 split into 1,001 points"
+    expect lines_of("sky/chains.csv")
+      == ["id,stars,points,arcseconds", "\"s, 0\",2001,1001,36000.0"]
   })
 }
 

@@ -320,7 +320,7 @@ fn totals_of(stars: [Star], tiles: [Tile]) -> List<Text> {
 }
 
 // Checks the summary's last line, and the warning. Any of the merges that tie may be named.
-fn check_widest_merge(tiles: [Tile], separation: F64, last_lines: [Text], stderr: Str) {
+fn check_widest_merge(tiles: [Tile], show: Show, last_lines: [Text], stderr: Str) {
   var merges = List<(F64, Text)>()
   for point in tiles.flat_map(tile => tile.drawn + tile.faded) {
     brightest = point.stars.map(star => star.brightness).max()
@@ -343,7 +343,30 @@ fn check_widest_merge(tiles: [Tile], separation: F64, last_lines: [Text], stderr
       and last_lines == ["Merges:     the widest is {widest.to_fixed(1)} arcseconds, {names}"]
   })
 
-  expect stderr.is_empty() == (widest <= max(10.0 * separation, 1e-9))
+  expect stderr.is_empty()
+    == (show.max_shift is not none or widest <= max(10.0 * show.separation, 1e-9))
+}
+
+// Checks chains.csv, and returns the summary's line about it. Both need a max shift.
+fn check_chains(chains: [List<Star>], pinned: [Int], show: Show) -> Text? {
+  if show.max_shift is none {
+    expect read_file("sky/chains.csv") is none
+    return none
+  }
+
+  var rows = List<Text>(), points = 0
+  for chain in chains.sorted_by(chain => (-chain.size, brightest_of(chain).id)) {
+    (head, pieces) = (brightest_of(chain), pieces_of(chain, pinned, show).size)
+    if pieces == 1 { continue }
+
+    farthest = chain.map(star => arcseconds_between(star.place, head.place)).max()
+      else panic("a chain has stars")
+    rows.push("s{head.id},{chain.size},{pieces},{farthest.to_fixed(1)}")
+    points += pieces
+  }
+
+  expect rows_of("chains.csv") == rows
+  "Chains:     {rows.size} split into {points} points"
 }
 
 // The words in each row of the report's table.
@@ -407,13 +430,14 @@ fn check_random_sky(edit rng: random.Rng, show: Show) {
       left_out = lines.filter(line => not kept.has(line))
       expect rows_of("lines.csv") == kept.map(((from, to)) => "{numbers[from]},{numbers[to]}")
 
-      summary = totals_of(stars, tiles) + [
+      var summary = totals_of(stars, tiles) + [
         "Labels:     {labels.size} written",
         "Lines:      {kept.size} written, {left_out.size} left out since their ends merged",
       ]
+      if check_chains(chains, pinned, show) is some(line) { summary.insert(1, line) }
       printed = result.stdout.lines().map(line => "{line}")
       expect printed.first_items(summary.size) == summary
-      check_widest_merge(tiles, show.separation, printed[summary.size..], result.stderr)
+      check_widest_merge(tiles, show, printed[summary.size..], result.stderr)
       check_report(result.stdout, depth_rows(tiles, show.bands), left_out)
     },
   )

@@ -2,6 +2,7 @@
 import csv
 import file_trees { TreeWriter }
 import system
+import ./chains { Chain }
 import ./dome { Dome }
 import ./numbering { Numbers, leads_to, number_at }
 import ./overlays { Overlay }
@@ -28,6 +29,7 @@ pub fn save(folder: Path, dome: Dome, ids: Set<Text>, overlays: [Overlay], repor
     tree.add_folder("tiles")
     for index in 0..dome.tiles.size { add_tile(edit tree, dome, index, numbers) }
     add_sources(edit tree, dome, ids, numbers)
+    if dome.split_chains is some(chains) { add_chains(edit tree, chains, ids) }
     for overlay in overlays {
       rows = overlay.rewritten(dome, numbers)
       add_csv(edit tree, overlay.kind.file_name, overlay.header, rows.size, row => rows[row])
@@ -121,6 +123,16 @@ fn source_row(dome: Dome, ids: Set<Text>, star: Size, numbers: Numbers) -> List<
     "{dome.grid.tile_of(point.position)}",
     if numbers.find(point) is some(number) { "{number}" } else { "" },
   ]
+}
+
+fn add_chains(edit tree: TreeWriter, chains: [Chain], ids: Set<Text>) {
+  header: List<Text> = ["id", "stars", "points", "arcseconds"]
+  add_csv(edit tree, "chains.csv", header, chains.size, row => chain_row(chains[row], ids))
+}
+
+fn chain_row(chain: Chain, ids: Set<Text>) -> List<Text> {
+  id = ids.key_at(chain.brightest_star)
+  [id, "{chain.stars}", "{chain.points}", chain.arcseconds.to_fixed(1)]
 }
 
 fn add_csv(

@@ -31,8 +31,9 @@ pub fn Report.new(
     text.add("Merges:     the widest is {distance}, from {from} to {to}\n")
 
     // The second term is for rounding, which would otherwise count when the separation is 0.
-    if shift.arcseconds > wide_merge_separations * separation + 1e-6 {
-      warning = "a chain of close stars carried light {distance}. The sky around {to} may be too crowded for this separation"
+    is_wide = shift.arcseconds > wide_merge_separations * separation + 1e-6
+    if is_wide and dome.split_chains is none {
+      warning = "a chain of close stars carried light {distance}. The sky around {to} may be too crowded for this separation. Use --max-shift to split such chains"
     }
   }
 
@@ -73,8 +74,13 @@ fn summary(source: Catalog, dome: Dome, overlays: [Overlay]) -> Text {
   glow = dome.tiles.sum(tile => tile.glow())
   glowing = dome.tiles.count(tile => not tile.faded.is_empty())
 
-  var text = """
-    Stars:      {source.stars.size.with_commas()} read, {dome.merged.points.size.with_commas()} after merging
+  var text = "Stars:      {source.stars.size.with_commas()} read, {dome.merged.points.size.with_commas()} after merging\n"
+  if dome.split_chains is some(chains) {
+    pieces = chains.sum(chain => chain.points)
+    text.add("Chains:     {chains.size.with_commas()} split into {pieces.with_commas()} points\n")
+  }
+
+  text += """
     Points:     {drawn.with_commas()} drawn, {faded.with_commas()} turned into glow
     Brightness: {total_light.with_commas()} = {drawn_light.with_commas()} in points + {glow.with_commas()} in glow
     Tiles:      {dome.tiles.size.with_commas()}, of which {glowing.with_commas()} had too many points
