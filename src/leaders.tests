@@ -46,3 +46,10 @@ test "a long row, or two crowds just out of reach, are shared out without trying
   expect find(on_a_line(List.filled_by(count, i => i % 2 * 101)), 100)
     == List.filled_by(count, i => Size(i % 2))
 }
+
+// Here a place waits for the next one, or for the farthest that it can reach, all along the row.
+test "a row that's in reverse is shared out in time, however crowded it is" {
+  (count, reach) = (200_000, each(1, 20_000))
+  expect find(on_a_line(List.filled_by(count, i => -i)), reach)
+    == List.filled_by(count, i => Size(i - i % (reach + 1)))
+}
