@@ -55,6 +55,11 @@ pub fn build(
       and merging.unlinked_stars_stay_apart(stars, result.merged.point_of, reach)
   }
 
+  claim if succeeds { chains.points_are_apart(result.merged, reach) }
+  claim if succeeds and max_shift is some(shift) {
+    chains.nothing_strays(result.merged, stars, reach, shift)
+  }
+
   // Each tile has just the points in its part of the sky, and shows no more than it can.
   claim if succeeds {
     result.tiles.size == grid.tiles.size and every index, tile in result.tiles {

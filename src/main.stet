@@ -84,7 +84,7 @@ fn run(options: Options) {
   }
 
   claim before output.save(_, saved, ids, written, _) {
-    any dome.build(_, _, _, _, _) returned whole { saved == whole }
+    any dome.build(_, _, _, _, _) returned whole { identical(saved, whole) }
       and any read_overlays(_, _) returned used { written == used }
       and any catalog.read(_, _) returned listed { identical(ids, listed.ids) }
   }

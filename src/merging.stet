@@ -39,6 +39,17 @@ pub fn merge(stars: [Star], reach: Reach) -> Merged {
 
 // Makes a point of each group. `groups` has, for each star, the index of the first in its group.
 pub fn gather(stars: [Star], groups: [Size]) -> Merged {
+  proved require groups.size == stars.size
+  proved require every i, first in groups { first <= i and groups[first] == first }
+  claim result.point_of.size == stars.size
+  claim are_members(stars, result.points, result.point_of)
+  claim have_their_light(stars, result.points, result.point_of)
+  claim have_their_pins(stars, result.points, result.point_of)
+  claim result.points.sum(point => point.brightness) == stars.sum(star => star.brightness)
+  claim every i, a in result.point_of {
+    every j, b in result.point_of { (a == b) == (groups[i] == groups[j]) }
+  }
+
   var points = List<Point>(), point_of = List<Size>()
   for index, star in stars {
     invariant point_of.size == index
@@ -92,7 +103,7 @@ spec fn may_precede(light: Int, at: Position, other_light: Int, other_at: Positi
   at.ra <= other_at.ra
 }
 
-spec fn Star.may_lead(self, other: Star) -> Bool {
+pub spec fn Star.may_lead(self, other: Star) -> Bool {
   may_precede(@brightness, @position, other.brightness, other.position)
 }
 
