@@ -95,7 +95,6 @@ fn choose_leaders(stars: [Star], whole: Merged, is_wide: [Bool], reach: Reach) -
   } by {
     prove whole.point_of[index] == whole.point_of[other]
     prove if is_wide[whole.point_of[index]] { loose.has(index) and loose.has(other) }
-    cases is_wide[whole.point_of[index]]
   }
 
   leader_of
@@ -115,8 +114,6 @@ fn loose_stars(stars: [Star], whole: Merged, is_wide: [Bool]) -> List<Size> {
   var loose = List<Size>()
   for index, chain in whole.point_of {
     invariant loose.all_distinct(each => each)
-    invariant every each in loose { each < index and is_wide[whole.point_of[each]] }
-    invariant every done in 0..index { loose.has(done) or not is_wide[whole.point_of[done]] }
 
     if is_wide[chain] { loose.push(index) }
   }
@@ -135,7 +132,6 @@ fn find_wide(stars: [Star], whole: Merged, reach: Reach, max_shift: Reach) -> Li
 
   var is_wide = List.filled(whole.points.size, false)
   for index, star in stars {
-    invariant is_wide.size == whole.points.size
     invariant every id, is_marked in is_wide {
       not is_marked or must_split(id, whole, stars, reach, max_shift)
     }
@@ -167,7 +163,6 @@ fn groups_of(leader_of: [Size]) -> List<Size> {
 
   var first_led_by: List<Size> = List.filled(leader_of.size, 0)
   for index, leader in reverse leader_of {
-    invariant first_led_by.size == leader_of.size
     invariant every done in index..leader_of.size {
       first = first_led_by[leader_of[done]]
       first <= done and leader_of[first] == leader_of[done]

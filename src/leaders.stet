@@ -23,7 +23,6 @@ pub fn find(places: [Place], reach: Reach) -> List<Size> {
 
   var entries = List.filled_by(places.size, index => Entry { index, place: places[index] })
   root = tree.arrange(edit entries)
-  prove every index, place in places { entries.has(Entry { index, place }) }
   prove every entry in entries { is_listed(entry, places) }
 
   // Going through the places in their own order would jump all over the tree, which is several
@@ -33,15 +32,12 @@ pub fn find(places: [Place], reach: Reach) -> List<Size> {
   var leader_of: List<Size?> = List.filled(places.size, none)
   var waiting = List<Entry>(), close = List<Entry>()
   for at, start in entries {
-    invariant every done in entries[..at] { leader_of[done.index] is not none }
-    invariant is_settled(leader_of, places, reach)
-    invariant every each in waiting { is_listed(each, places) }
-
     waiting.push(start)
     while waiting.pop() is some(entry) {
+      // In whatever order they're found, the leaders so far are right.
+      invariant is_settled(leader_of, places, reach)
       invariant every done in entries[..at] { leader_of[done.index] is not none }
       invariant waiting.has(start) or leader_of[start.index] is not none
-      invariant is_settled(leader_of, places, reach)
       invariant every each in waiting { is_listed(each, places) }
 
       if leader_of[entry.index] is not none { continue }

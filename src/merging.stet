@@ -54,6 +54,8 @@ pub fn gather(stars: [Star], groups: [Size]) -> Merged {
   for index, star in stars {
     invariant point_of.size == index
     invariant points.sum(point => point.brightness) == stars[..index].sum(each => each.brightness)
+
+    // The points so far match the groups, one to one.
     invariant every done in 0..index { point_of[done] == point_of[groups[done]] }
     invariant every done in 0..index {
       groups[points[point_of[done]].brightest_star] == groups[done]

@@ -59,11 +59,6 @@ proof fn points_stand_on_leaders(stars: [Star], leader_of: [Size], merged: Merge
   require are_leaders(leader_of, stars) and have_same_groups(merged.point_of, leader_of)
   require merging.are_members(stars, merged.points, merged.point_of)
   claim stand_on(merged, leader_of, stars)
-
-  prove every index, id in merged.point_of {
-    merged.point_of[leader_of[index]] == id
-      and leader_of[merged.points[id].brightest_star] == leader_of[index]
-  }
 }
 
 proof fn leaders_make_a_split(
