@@ -25,6 +25,7 @@ Build it with `stet release -o out/starfit`, and try it on a rough catalog of th
 |-|-|
 | `--date` | The day of the show. |
 | `--separation` | Stars that are this many arcseconds apart, or closer, merge. |
+| `--max-shift` | Optional, from the separation to 648000. Splits a chain of close stars that would carry light more than this many arcseconds. |
 | `--limit` | The most points that a tile can hold. |
 | `--out` | The folder to write. It has to be new or empty, in a folder that exists, and not a link or `.`. |
 | `--labels`, `--lines` | Optional. The stars that they use always stay points. |
@@ -33,6 +34,17 @@ Build it with `stet release -o out/starfit`, and try it on a rough catalog of th
 
 It exits with 1 if labels and lines need more points than a tile holds, 2 for a bad option or input,
 and 3 if the folder couldn't be saved. Ten million stars take about 10 seconds and 2.2 GB of memory.
+
+## Long chains
+
+In a crowded field, close pairs link up into chains, and each chain becomes one point, however far it
+reaches. The command warns when one is very wide. With `--max-shift`, a chain is split unless all its
+stars are within the max shift of its brightest, and those that labels or lines use are within the
+separation. Its brightest star then takes the stars within the separation, the brightest that's left
+does the same, and so on.
+
+The summary gains a line such as `Chains:     1 split into 7 points`, and chains.csv lists the chains
+that were split. If nearly all the stars are in such chains, a run takes about twice as long.
 
 ## Files
 
@@ -50,9 +62,10 @@ Inputs are UTF-8 CSV with a header, and their columns may be in any order.
 | tiles/N.csv | Tile N's points, brightest first: `star`, `ra`, `dec` and `brightness`. |
 | labels.csv, lines.csv | The inputs, with star numbers in place of ids. |
 | sources.csv | Each source star's tile and star number. It has no number if it's in that tile's glow. |
+| chains.csv | Only with `--max-shift`. Each chain that was split, most stars first: its brightest star's `id`, its number of `stars`, the `points` that they became, and the `arcseconds` from that star to its farthest. |
 | report.txt | The summary, how faint each tile goes, and any lines that were left out. |
 
-[NOTES.md](NOTES.md) has the open questions and the finer rules.
+[NOTES.md](NOTES.md) has the finer rules.
 
 ## What's proved
 
@@ -64,16 +77,22 @@ The sky:
 
 - Each point is exactly as bright as its stars together, each point is either drawn or in one tile's
   glow, and all the points and glow add up to the catalog's brightness.
-- Two stars are in the same point just when they're close, or a chain of close pairs links them,
-  whatever their tiles. Closeness is measured between places in three dimensions. Turning positions
-  and the separation into those places and a distance is only tested.
+- Without `--max-shift`, two stars are in the same point just when they're close, or a chain of close
+  pairs links them, whatever their tiles. Closeness is measured between places in three dimensions.
+  Turning positions, the separation and the max shift into places and distances is only tested.
+- With it, just the chains that "Long chains" describes are split, and in that way: each of their
+  stars goes to the brightest of the points' own stars that's within the separation. No point has
+  stars from two chains.
+- With it, each star is within the max shift or the separation of its point, and one that a label or
+  a line uses is within the separation. Refusing a max shift below the separation is only tested.
+- Either way, no two points are within the separation of each other.
 - Each point stands on its brightest star, inside its tile's bounds and no other tile's.
 - No tile draws more than its limit. A point only becomes glow if its tile is full, and only points
   that labels or lines use are drawn in place of a brighter one.
 - Building the sky is refused just when labels and lines need more points than the limit in some
   tile. The refusal lists just those tiles, and what each one needs. Its wording is only tested.
 - A tile's points are brightest first. Ties go as NOTES.md says, both in that order and in which
-  star leads a point and which points fade.
+  star leads a point and which points fade. The last one, by the catalog's rows, is only tested.
 - A tile's depth is the brightness of its faintest point that nothing in its glow outshines, and it
   only has no depth if there's no such point. Printing it in the report is only tested.
 
@@ -92,8 +111,8 @@ Numbers, labels and lines:
 The command:
 
 - The sky that it saves is built from all the stars, labels and lines that it read, with the limit,
-  separation and number of bands that were asked for. That each option's file is the one that's
-  read is only tested.
+  separation, max shift and number of bands that were asked for. That each option's file is the one
+  that's read is only tested.
 - Once the options are accepted, it exits with 0 just when saving the folder succeeded.
 - It only writes files through the library's call that saves a whole folder, and never lets that
   call replace a folder with anything in it. That the call keeps its promise is only tested.
@@ -104,13 +123,16 @@ The command:
   to the date.
 - That tiles have about the same area.
 - That merging stays fast in a crowd, even one that's ringed by stars just out of its reach.
+- That splitting stays fast in a crowd or a long row.
+- The list of split chains, with its counts, distances and order.
 - Writing the files, the report and the warning.
 - That the folder is whole or absent after a crash, a failing disk or two runs at once, and that no
   file is overwritten, even one that appears during the run.
 
 A plain model checks every file, the summary and the exit code on random skies, which are crowded at
-the poles and the tiles' corners. It varies the motion, date, epoch, separation and limit, and uses
-from 1 to 9 bands. A script checks the files written for 580,000 stars.
+the poles and the tiles' corners. It varies the motion, date, epoch, separation, max shift and limit,
+and uses from 1 to 9 bands. A script checks the files written for 580,000 stars, and another checks
+each star's point when the chains among 200,000 are split.
 
 ## What's checked as it runs
 
