@@ -81,8 +81,8 @@ The sky:
   pairs links them, whatever their tiles. Closeness is measured between places in three dimensions.
   Turning positions, the separation and the max shift into places and distances is only tested.
 - With it, just the chains that "Long chains" describes are split, and in that way: each of their
-  stars goes to the brightest of the points' own stars that's within the separation. No point has
-  stars from two chains.
+  stars goes to a point within the separation, and if there are several, to the one that stands on
+  the brightest star. No point has stars from two chains.
 - With it, each star is within the max shift or the separation of its point, and one that a label or
   a line uses is within the separation. Refusing a max shift below the separation is only tested.
 - Either way, no two points are within the separation of each other.

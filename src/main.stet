@@ -39,7 +39,7 @@ data Options {
   date: time.Date,         // the day of the show, such as 2027-03-01
   limit: Limit,            // the most stars that a tile can hold
   separation: Separation,  // merge stars that are this close or closer
-  max_shift: Separation?,  // split a chain of close stars that reaches farther than this
+  max_shift: Separation?,  // split chains that reach beyond this, no less than --separation
   labels: cli.File?,       // CSV with a column called star
   lines: cli.File?,        // CSV with columns called from and to
   epoch: Epoch = 2000.0,   // the year of the catalog's positions
