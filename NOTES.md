@@ -1,7 +1,14 @@
 # Notes
 
 ## Open questions
-None.
+- **Should `--min-brightness` turn a star that a label or a line uses into glow?** The ticket makes
+  no exception for them, but the spec says that they always remain points (rule 2). So such a point
+  is drawn however faint it is, and takes up a place in its tile. The other choice is to drop its
+  labels and lines.
+- **What's the depth of a tile where the cutoff leaves only such points?** It's found as in any tile,
+  so it can be below the cutoff, and there's none if the glow has a point that outshines them all.
+  The summary then leaves the tile out, as it would without those points, since they crowded nothing
+  out. The other choice is to give the worst depth as none.
 
 ## Rules that must always hold
 1. No light is lost or counted twice: each star's brightness goes to one point or to one glow.
@@ -10,12 +17,14 @@ None.
 4. Stars that are too close to tell apart on the show's date become one point, wherever they are,
    even across a tile's edge or at a pole. A close pair is only parted in a chain that `--max-shift`
    splits.
-5. Only the faintest points become glow, and only when their tile is full.
+5. Only the faintest points become glow. One that's at least as bright as `--min-brightness`, which
+   is 0 by default, only does when its tile is full.
 6. Each point is where its brightest star is on the show's date, in the tile that covers that place.
 7. The dome never gets half a sky, and no existing file is overwritten.
 8. No two points are within the separation of each other, even across a tile's edge or at a pole.
 9. With `--max-shift`, no star's light is merged into a point that's farther away than that, and no
    label or line end moves farther than the separation.
+10. A point that's fainter than `--min-brightness` is glow, unless a label or a line uses it.
 
 ## Other rules
 - Stars that are linked by close pairs are a chain. Without `--max-shift`, each chain is one point.
@@ -31,6 +40,8 @@ None.
   pair that's within half a milliarcsecond of the separation may fall on either side of it. The
   max shift is measured in the same way.
 - Stars merge before any become glow, so faint stars that merge can outshine a brighter single one.
+- The cutoff, `--min-brightness`, is compared with a point's whole brightness, after any splitting.
+- A tile only "had too many points" if the limit turned a point that made the cut into glow.
 - A line whose ends are one star, or merge into one point, is left out and listed in the report.
   Every other label and line is kept in its order, even if merging makes two of them the same.
 - Of two stars or points that are equally bright, the southern one comes first, and then the one
@@ -39,9 +50,9 @@ None.
 - Tiles are numbered from 0, eastward in each band, from the south pole up. A tile includes its
   `from` edges and not its `to` edges, except for the north pole. Empty tiles are written too.
 - Star numbers count from 1 through the tiles in order. They change when the inputs or options do.
-- A tile has no depth if it's empty, or if its glow has a point that's brighter than all that it
-  draws. The report shows a dash. The summary leaves out an empty tile, but counts the other kind,
-  and gives the worst depth as none.
+- A tile has no depth if it draws nothing, or if its glow has a point that's brighter than all that
+  it draws. The report shows a dash. If the tile had too many points, the summary counts it, and
+  gives the worst depth as none. It leaves out the others, and has no Depth line if that's all tiles.
 - The warning about a wide merge comes when light is carried more than ten times the separation.
   It suggests `--max-shift`, and never comes with that option.
 - With `--max-shift`, the summary counts the chains that were split, and chains.csv lists them, even
