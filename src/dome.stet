@@ -1,7 +1,7 @@
 // The whole sky as the dome will show it: merged, shared out among the tiles, and fitted to them.
 import ./chains { Chain, Outcome }
 import ./grid { Grid }
-import ./merging { Merged, Point, Star }
+import ./merging { Brightness, Merged, Point, Star }
 import ./space { Reach }
 import ./tiles { Limit, Tile }
 
@@ -29,6 +29,7 @@ pub fn build(
   reach: Reach,
   limit: Limit,
   max_shift: Reach? = none,
+  min_brightness: Brightness = 0,
 ) -> Dome {
   // A sky is only refused if it can't be shown, and then the tiles at fault are named.
   claim if chains.merge(stars, reach, max_shift) returns Outcome { merged: sky, .. } {
@@ -63,7 +64,7 @@ pub fn build(
   // Each tile has just the points in its part of the sky, and shows no more than it can.
   claim if succeeds {
     result.tiles.size == grid.tiles.size and every index, tile in result.tiles {
-      tile.is_fitted(limit)
+      tile.is_fitted(limit, min_brightness)
         and tiles.are_brightest_first(tile.points)
         and is_permutation(tile.points + tile.faded, points_in(index, result.merged.points, grid))
         and every point in tile.points { grid.tiles[index].covers(point.position) }
@@ -80,7 +81,7 @@ pub fn build(
   }
 
   Outcome { merged, split_chains } = chains.merge(stars, reach, max_shift)
-  fitted = fit_all(merged.points, grid, limit)
+  fitted = fit_all(merged.points, grid, limit, min_brightness)
   prove every index, tile in fitted { draws_its_own(index, tile, merged.points, grid) } by {
     share_is_its_own(index, tile, merged.points, grid)
   }
@@ -88,7 +89,7 @@ pub fn build(
   Dome { grid, merged, split_chains, tiles: fitted }
 }
 
-fn fit_all(points: [Point], grid: Grid, limit: Limit) -> List<Tile> {
+fn fit_all(points: [Point], grid: Grid, limit: Limit, min_brightness: Brightness) -> List<Tile> {
   claim if has_room(points, grid, limit) {
     succeeds
   } else {
@@ -97,7 +98,7 @@ fn fit_all(points: [Point], grid: Grid, limit: Limit) -> List<Tile> {
 
   claim if succeeds {
     result.size == grid.tiles.size and every index, tile in result {
-      tile.is_fitted(limit)
+      tile.is_fitted(limit, min_brightness)
         and tiles.are_brightest_first(tile.points)
         and is_permutation(tile.points + tile.faded, points_in(index, points, grid))
     }
@@ -131,7 +132,7 @@ fn fit_all(points: [Point], grid: Grid, limit: Limit) -> List<Tile> {
   for at, share in shares {
     invariant fitted.size == at
     invariant every index, tile in fitted {
-      tile.is_fitted(limit)
+      tile.is_fitted(limit, min_brightness)
         and tiles.are_brightest_first(tile.points)
         and is_permutation(tile.points + tile.faded, shares[index])
         and every point in shares[index] {
@@ -142,7 +143,7 @@ fn fit_all(points: [Point], grid: Grid, limit: Limit) -> List<Tile> {
     invariant fitted.sum(tile => light_in(tile))
       == shares[..at].sum(done => done.sum(point => point.brightness))
 
-    fitted.push(tiles.fit(share, limit))
+    fitted.push(tiles.fit(share, limit, min_brightness))
   }
 
   fitted

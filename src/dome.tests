@@ -8,8 +8,8 @@ fn star(ra: Int, dec: Int, brightness: Int, is_pinned: Bool = false) -> Star {
 
 // Returns what each of six tiles shows: its points' brightnesses, and its glow. The tiles' edges
 // are at the equator, and at right ascensions of 0, 120 and 240.
-fn shown(stars: [Star], limit: Limit) -> List<Text> {
-  dome = build(stars, Grid(2), space.reach_of(36.0), limit)
+fn shown(stars: [Star], limit: Limit, min_brightness: Brightness = 0) -> List<Text> {
+  dome = build(stars, Grid(2), space.reach_of(36.0), limit, min_brightness: min_brightness)
   dome.tiles.map(tile => "{tile.points.map(point => point.brightness)}+{tile.glow()}")
 }
 
@@ -25,6 +25,10 @@ test "stars at the corner of four tiles make one point, in the brightest one's t
 
 test "two faint stars that merge can outshine a third" {
   expect shown([star(0, 0, 3), star(1, 0, 3), star(5000, 0, 5)], 1)[3] == "[6]+5"
+}
+
+test "two faint stars that merge can make the cut together" {
+  expect shown([star(0, 0, 3), star(1, 0, 3), star(5000, 0, 5)], 9, min_brightness: 6)[3] == "[6]+5"
 }
 
 test "a pin follows its star into the next tile" {

@@ -70,8 +70,9 @@ table BadOutput | message: Str {
 fn run(options: Options) {
   // The sky is built from all the catalog's stars, as the options say, and only what's used is
   // pinned.
-  claim before dome.build(stars, grid, reach, limit, max_shift) {
+  claim before dome.build(stars, grid, reach, limit, max_shift, min_brightness) {
     limit == options.limit
+      and min_brightness == 0
       and reach == space.reach_of(options.separation)
       and max_shift == options.max_shift.map(shift => space.reach_of(shift))
       and any Grid.new(bands) returned cut { bands == options.bands and grid == cut }
@@ -84,7 +85,7 @@ fn run(options: Options) {
   }
 
   claim before output.save(_, saved, ids, written, _) {
-    any dome.build(_, _, _, _, _) returned whole { identical(saved, whole) }
+    any dome.build(_, _, _, _, _, _) returned whole { identical(saved, whole) }
       and any read_overlays(_, _) returned used { written == used }
       and any catalog.read(_, _) returned listed { identical(ids, listed.ids) }
   }

@@ -46,10 +46,12 @@ pub fn Tile.depth(self) -> Brightness? {
 
 pub fn pinned_count(points: [Point]) -> Size { points.count(point => point.is_pinned) }
 
-pub fn fit(take candidates: List<Point>, limit: Limit) -> Tile {
+// A pinned point stays even if it's fainter than `min_brightness`, since a label or a line needs
+// it.
+pub fn fit(take candidates: List<Point>, limit: Limit, min_brightness: Brightness) -> Tile {
   proved require pinned_count(candidates) <= limit
   claim is_permutation(result.points + result.faded, old candidates)
-  claim result.is_fitted(limit)
+  claim result.is_fitted(limit, min_brightness)
   claim are_brightest_first(result.points) and are_brightest_first(result.faded)
   claim every point in old candidates {
     if point.is_pinned { result.points.has(point) }
@@ -61,12 +63,12 @@ pub fn fit(take candidates: List<Point>, limit: Limit) -> Tile {
     invariant is_permutation(points + faded, candidates[..at])
     invariant room >= 0
       and points.size + room + candidates[at..].count(each => each.is_pinned) == limit
-    invariant faded.size == 0 or room == 0
+    invariant room == 0 or faded.all(lost => lost.brightness < min_brightness)
     invariant are_no_brighter(faded, points) and are_no_brighter(candidates[at..], points)
 
     if point.is_pinned {
       points.push(point)
-    } else if room > 0 {
+    } else if room > 0 and point.brightness >= min_brightness {
       points.push(point)
       room -= 1
     } else {
@@ -77,10 +79,11 @@ pub fn fit(take candidates: List<Point>, limit: Limit) -> Tile {
   Tile { points, faded }
 }
 
-// Whether the tile is within its limit, and gave up only what it had to.
-pub spec fn Tile.is_fitted(self, limit: Int) -> Bool {
+// Whether the tile keeps to its limit and the cutoff, and gave up only what it had to.
+pub spec fn Tile.is_fitted(self, limit: Int, min_brightness: Int) -> Bool {
   @points.size <= limit
-    and (@faded.size == 0 or @points.size == limit)
+    and every kept in @points { kept.is_pinned or kept.brightness >= min_brightness }
+    and every lost in @faded { lost.brightness < min_brightness or @points.size == limit }
     and every lost in @faded { not lost.is_pinned }
     and are_no_brighter(@faded, @points)
 }
