@@ -9,6 +9,7 @@ pub type Dome {
   pub readonly grid: Grid,
   pub readonly merged: Merged,
   pub readonly split_chains: List<Chain>?,
+  pub readonly min_brightness: Brightness,
   pub readonly tiles: List<Tile>,
 }
   claim @tiles.size == @grid.tiles.size
@@ -86,7 +87,7 @@ pub fn build(
     share_is_its_own(index, tile, merged.points, grid)
   }
 
-  Dome { grid, merged, split_chains, tiles: fitted }
+  Dome { grid, merged, split_chains, min_brightness, tiles: fitted }
 }
 
 fn fit_all(points: [Point], grid: Grid, limit: Limit, min_brightness: Brightness) -> List<Tile> {

@@ -9,6 +9,7 @@ import time
 import ./catalog
 import ./dome { Overfull }
 import ./grid { BandCount, Grid }
+import ./merging { Brightness }
 import ./output
 import ./overlays { Overlay }
 import ./report { Report }
@@ -34,16 +35,17 @@ claim never uses Console except [cli.read, cli.report, io.write_stdout]
 
 // Fits a star catalog into a planetarium's sky tiles.
 data Options {
-  catalog: cli.File,       // CSV with id, ra, dec, pm_ra, pm_dec and brightness
-  out: cli.File,           // the folder to create
-  date: time.Date,         // the day of the show, such as 2027-03-01
-  limit: Limit,            // the most stars that a tile can hold
-  separation: Separation,  // merge stars that are this close or closer
-  max_shift: Separation?,  // split chains that reach beyond this, no less than --separation
-  labels: cli.File?,       // CSV with a column called star
-  lines: cli.File?,        // CSV with columns called from and to
-  epoch: Epoch = 2000.0,   // the year of the catalog's positions
-  bands: BandCount = 18,   // rows of tiles from pole to pole
+  catalog: cli.File,               // CSV with id, ra, dec, pm_ra, pm_dec and brightness
+  out: cli.File,                   // the folder to create
+  date: time.Date,                 // the day of the show, such as 2027-03-01
+  limit: Limit,                    // the most stars that a tile can hold
+  separation: Separation,          // merge stars that are this close or closer
+  max_shift: Separation?,          // split chains that reach beyond this, no less than --separation
+  min_brightness: Brightness = 0,  // fainter points become glow, unless a label or line uses them
+  labels: cli.File?,               // CSV with a column called star
+  lines: cli.File?,                // CSV with columns called from and to
+  epoch: Epoch = 2000.0,           // the year of the catalog's positions
+  bands: BandCount = 18,           // rows of tiles from pole to pole
 }
   where max_shift is none or (max_shift is some(shift) and shift >= separation),
     "--max-shift can't be less than --separation"
@@ -54,6 +56,7 @@ Options is cli.Cli {
   date as "--date DATE"
   separation as "--separation ARCSECONDS"
   max_shift as "--max-shift ARCSECONDS"
+  min_brightness as "--min-brightness N"
   epoch as "--epoch YEAR"
 }
 
@@ -72,7 +75,7 @@ fn run(options: Options) {
   // pinned.
   claim before dome.build(stars, grid, reach, limit, max_shift, min_brightness) {
     limit == options.limit
-      and min_brightness == 0
+      and min_brightness == options.min_brightness
       and reach == space.reach_of(options.separation)
       and max_shift == options.max_shift.map(shift => space.reach_of(shift))
       and any Grid.new(bands) returned cut { bands == options.bands and grid == cut }
@@ -101,7 +104,14 @@ fn run(options: Options) {
 
   reach = space.reach_of(options.separation)
   max_shift = options.max_shift.map(shift => space.reach_of(shift))
-  built = dome.build(source.stars, Grid(options.bands), reach, options.limit, max_shift)
+  built = dome.build(
+    source.stars,
+    Grid(options.bands),
+    reach,
+    options.limit,
+    max_shift,
+    options.min_brightness,
+  )
   findings = Report(source, built, drawn_over, options.separation)
   output.save(
     options.out.path(),

@@ -83,6 +83,15 @@ test "an option that's out of range is refused" with scenarios {
     "--max-shift far",
     "--max-shift 30 --max-shift 30",
     "--max-shift",
+    "--min-brightness -1",
+    "--min-brightness 9223372036854775808",
+    "--min-brightness 5.0",
+    "--min-brightness 1e3",
+    "--min-brightness 0x10",
+    "--min-brightness 1,000",
+    "--min-brightness dim",
+    "--min-brightness 5 --min-brightness 5",
+    "--min-brightness",
     "--epoch 1e9",
     "--date 2027-02-30",
   )

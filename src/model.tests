@@ -20,6 +20,7 @@ data Show {
   separation: F64,
   limit: Int,
   max_shift: F64? = none,
+  min_brightness: Int? = none,
 }
 
 // The model chooses where a star is on the show's date, and works back to the motion that takes it
@@ -29,7 +30,9 @@ data Point { stars: List<Star>, place: Place, brightness: Int, is_pinned: Bool }
 
 // A tile's place in the grid: its band, and its column among that band's `columns`.
 data Cell { band: Int, column: Int, columns: Int }
-data Tile { cell: Cell, drawn: List<Point>, faded: List<Point> }
+
+// `over_limit` has those of the faded points that made the cut.
+data Tile { cell: Cell, drawn: List<Point>, faded: List<Point>, over_limit: List<Point> }
 
 fn degrees(angle: Int) -> F64 { F64(angle) / F64(degree) }
 fn radians(angle: Int) -> F64 { degrees(angle).to_radians() }
@@ -66,6 +69,12 @@ fn random_show(edit rng: random.Rng) -> Show {
 // An odd multiple keeps the separation's half.
 fn random_max_shift(edit rng: random.Rng, separation: F64) -> F64 {
   min(separation * pick(edit rng, [1.0, 1.0, 3.0, 5.0, 10_001.0]), 648_000.0)
+}
+
+// It's mostly at the brightness of a point, or just above it.
+fn random_cutoff(edit rng: random.Rng, points: [Point]) -> Int {
+  if rng.chance(0.1) { return pick(edit rng, [0, Int.max_value()]) }
+  pick(edit rng, points).brightness + rng.below(2)
 }
 
 // A pole or a tile's corner.
@@ -124,7 +133,8 @@ fn Show.years(self) -> F64 {
 fn Show.options(self) -> Text {
   date = "{@year.zero_pad(4)}-{@month.zero_pad(2)}-{@day.zero_pad(2)}"
   "--date {date} --epoch {@epoch} --bands {@bands} --limit {@limit} --separation {@separation}"
-    + if @max_shift is some(shift) { " --max-shift {shift}" } else { "" }
+    + (if @max_shift is some(shift) { " --max-shift {shift}" } else { "" })
+    + (if @min_brightness is some(cutoff) { " --min-brightness {cutoff}" } else { "" })
 }
 
 // The motion is the star's place on the plane that touches the sky where it's listed, which is what
@@ -227,9 +237,15 @@ fn brightest_first(points: [Point]) -> List<Point> {
 fn tiles_of(points: [Point], show: Show) -> List<Tile> {
   cells_of(show.bands).map(cell => {
     here = brightest_first(points.filter(point => cell.holds(point.place, show.bands)))
-    by_need = here.sorted_by(point => not point.is_pinned)
+    too_faint = here.filter(
+      point => not point.is_pinned
+        and show.min_brightness is some(cutoff)
+        and point.brightness < cutoff
+    )
+    by_need = here.filter(point => not too_faint.has(point)).sorted_by(point => not point.is_pinned)
     drawn = brightest_first(by_need.first_items(show.limit))
-    Tile { cell, drawn, faded: by_need[drawn.size..] }
+    over_limit = by_need[drawn.size..]
+    Tile { cell, drawn, faded: over_limit + too_faint, over_limit }
   })
 }
 
@@ -292,27 +308,30 @@ fn refusal_of(tiles: [Tile], limit: Int) -> CommandResult {
 }
 
 // The summary's lines about the whole sky.
-fn totals_of(stars: [Star], tiles: [Tile]) -> List<Text> {
+fn totals_of(stars: [Star], tiles: [Tile], show: Show) -> List<Text> {
   (drawn, faded) = (tiles.flat_map(tile => tile.drawn), tiles.flat_map(tile => tile.faded))
   total = stars.sum(star => star.brightness).with_commas()
   var lines: List<Text> = [
     "Stars:      {stars.size} read, {drawn.size + faded.size} after merging",
     "Points:     {drawn.size} drawn, {faded.size} turned into glow",
     "Brightness: {total} = {light_of(drawn).with_commas()} in points + {light_of(faded).with_commas()} in glow",
-    "Tiles:      {tiles.size}, of which {tiles.count(tile => tile.faded.size > 0)} had too many points",
+    "Tiles:      {tiles.size}, of which {tiles.count(tile => tile.over_limit.size > 0)} had too many points",
   ]
 
   depths = tiles.filter_map(tile => tile.depth()).sorted()
   best = if depths.first() is some(depth) { depth.with_commas() } else { "none" }
   crowded = tiles.count(
-    tile => tile.faded.any(lost => tile.drawn.all(kept => kept.brightness < lost.brightness))
+    tile => tile.over_limit.any(lost => tile.drawn.all(kept => kept.brightness < lost.brightness))
   )
   if crowded > 0 {
     reason = "pinned points crowd out the brightest in {crowded.with_noun("tile", "tiles")}"
     lines.push("Depth:      {best} at best, none at worst, as {reason}")
   } else if depths.last() is some(worst) {
-    // Whatever the tiles say, the team has to be able to trust this for the whole sky.
-    expect faded.all(lost => lost.brightness <= worst)
+    // Whatever the tiles say, the team has to be able to trust this for the whole sky, down to
+    // their own cutoff.
+    expect faded.all(
+      lost => lost.brightness <= worst or lost.brightness < (show.min_brightness else 0)
+    )
     lines.push("Depth:      {best} at best, {worst.with_commas()} at worst")
   }
 
@@ -395,7 +414,8 @@ fn check_report(summary: Str, table_rows: [Text], left_out: [(Int, Int)]) {
   expect rows[heading + 1..] == expected + left_out.map(((from, to)) => "s{from} to s{to}")
 }
 
-fn check_random_sky(edit rng: random.Rng, show: Show) {
+// A cutoff is chosen here, since it depends on the points.
+fn check_random_sky(edit rng: random.Rng, take show: Show, has_cutoff: Bool = false) {
   stars = random_stars(edit rng, show)
   labels = List.filled_by(rng.below(4), _ => rng.below(stars.size))
   lines = List.filled_by(rng.below(5), _ => (rng.below(stars.size), rng.below(stars.size)))
@@ -406,7 +426,9 @@ fn check_random_sky(edit rng: random.Rng, show: Show) {
   line_file = "from,to\n" + lines.map(((from, to)) => "s{from},s{to}\n").join("")
   pinned = labels + lines.map(line => line.0) + lines.map(line => line.1)
   chains = chains_of(stars, show.separation)
-  tiles = tiles_of(points_of(chains, pinned, show), show)
+  points = points_of(chains, pinned, show)
+  if has_cutoff { show.min_brightness = random_cutoff(edit rng, points) }
+  tiles = tiles_of(points, show)
 
   scenarios.run(
     main.main,
@@ -430,7 +452,7 @@ fn check_random_sky(edit rng: random.Rng, show: Show) {
       left_out = lines.filter(line => not kept.has(line))
       expect rows_of("lines.csv") == kept.map(((from, to)) => "{numbers[from]},{numbers[to]}")
 
-      var summary = totals_of(stars, tiles) + [
+      var summary = totals_of(stars, tiles, show) + [
         "Labels:     {labels.size} written",
         "Lines:      {kept.size} written, {left_out.size} left out since their ends merged",
       ]
@@ -454,4 +476,11 @@ test "with a max shift, the command does what the model does" (seed: u64) with s
   var show = random_show(edit rng)
   show.max_shift = random_max_shift(edit rng, show.separation)
   check_random_sky(edit rng, show)
+}
+
+test "with a cutoff, the command does what the model does" (seed: u64) with scenarios {
+  var rng = random.new(seed)
+  var show = random_show(edit rng)
+  if rng.chance(0.5) { show.max_shift = random_max_shift(edit rng, show.separation) }
+  check_random_sky(edit rng, show, has_cutoff: true)
 }

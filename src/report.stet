@@ -72,7 +72,7 @@ fn summary(source: Catalog, dome: Dome, overlays: [Overlay]) -> Text {
   total_light = source.stars.sum(star => star.brightness)
   drawn_light = dome.tiles.sum(tile => tile.points.sum(point => point.brightness))
   glow = dome.tiles.sum(tile => tile.glow())
-  glowing = dome.tiles.count(tile => not tile.faded.is_empty())
+  overflowed = dome.tiles.count(tile => tile.had_too_many(dome.min_brightness))
 
   var text = "Stars:      {source.stars.size.with_commas()} read, {dome.merged.points.size.with_commas()} after merging\n"
   if dome.split_chains is some(chains) {
@@ -83,7 +83,7 @@ fn summary(source: Catalog, dome: Dome, overlays: [Overlay]) -> Text {
   text += """
     Points:     {drawn.with_commas()} drawn, {faded.with_commas()} turned into glow
     Brightness: {total_light.with_commas()} = {drawn_light.with_commas()} in points + {glow.with_commas()} in glow
-    Tiles:      {dome.tiles.size.with_commas()}, of which {glowing.with_commas()} had too many points
+    Tiles:      {dome.tiles.size.with_commas()}, of which {overflowed.with_commas()} had too many points
 
     """
 
@@ -102,11 +102,13 @@ fn summary(source: Catalog, dome: Dome, overlays: [Overlay]) -> Text {
   text
 }
 
-// Returns none if the sky is empty. A tile that has glow but no depth is the worst of all.
+// A tile that had too many points and has no depth is the worst of all. Other tiles without a depth
+// are left out, and it returns none if that's all of them.
 fn depth_range(dome: Dome) -> Text? {
   depths = dome.tiles.filter_map(tile => tile.depth())
   best = if depths.min() is some(deepest) { deepest.with_commas() } else { "none" }
-  crowded = dome.tiles.count(tile => not tile.faded.is_empty() and tile.depth() is none)
+  crowded =
+    dome.tiles.count(tile => tile.had_too_many(dome.min_brightness) and tile.depth() is none)
   if crowded > 0 {
     reason = "pinned points crowd out the brightest in {crowded.with_noun("tile", "tiles")}"
     return "{best} at best, none at worst, as {reason}"

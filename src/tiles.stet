@@ -24,6 +24,11 @@ pub fn Tile.brightest_faded(self) -> Brightness? {
   @faded.map(point => point.brightness).max()
 }
 
+// Whether the limit turned a point into glow that the cutoff would have kept.
+pub fn Tile.had_too_many(self, min_brightness: Brightness) -> Bool {
+  @faded.any(lost => lost.brightness >= min_brightness)
+}
+
 // How faint the tile goes: its faintest point that nothing in the glow outshines. A pinned point
 // that's fainter still doesn't count, since it would make the tile seem deeper than it is.
 pub fn Tile.depth(self) -> Brightness? {
