@@ -2,18 +2,21 @@
 """Runs the built program, $PROGRAM, on a large catalog, and checks the rules from its files alone.
 
 The catalog has stars all over the sky, a close pair across each of many tile edges, and dense crowds
-at both poles and on a tile's corner. STARS sets how many are scattered.
+at both poles and on a tile's corner. STARS sets how many are scattered. It's fitted without a
+cutoff, and then with one that leaves some tiles full and others with room.
 """
 import csv
 import math
 import os
 import random
+import shutil
 import subprocess
 from collections import Counter
 
 SCATTERED = int(os.environ.get("STARS", 400_000))
 CROWD = 60_000
 LIMIT = 300
+CUTOFF = 270
 rng = random.Random(1)
 brightness = []  # A star's id is its index.
 
@@ -58,13 +61,14 @@ def rows_of(name):
         yield from csv.DictReader(file)
 
 
-def read_tiles():
+def read_tiles(cutoff):
     """Returns the brightness of each point and each glow, by its tile and its star number."""
     shown, last_number = {}, 0
     for tile in rows_of("tiles.csv"):
         points = list(rows_of(f"tiles/{tile['tile']}.csv"))
         assert len(points) == int(tile["stars"]) <= LIMIT, tile
-        assert len(points) == LIMIT or tile["glow"] == "0", f"glow in a tile with room: {tile}"
+        has_room = len(points) < LIMIT
+        assert cutoff or not has_room or tile["glow"] == "0", f"glow in a tile with room: {tile}"
         lights = [int(point["brightness"]) for point in points]
         assert lights == sorted(lights, reverse=True), f"not brightest first: {tile}"
         shown[tile["tile"], ""] = int(tile["glow"])
@@ -77,33 +81,47 @@ def read_tiles():
     return shown
 
 
-groups, labeled, lines = write_inputs()
-options = f"--date 2027-03-01 --limit {LIMIT} --separation 30 --out sky"
-options += " --labels labels.csv --lines lines.csv"
-subprocess.run([os.environ["PROGRAM"], "stars.csv", *options.split()], check=True, timeout=120)
+def check_run(groups, labeled, lines, cutoff):
+    options = f"--date 2027-03-01 --limit {LIMIT} --separation 30 --out sky"
+    options += " --labels labels.csv --lines lines.csv"
+    options += f" --min-brightness {cutoff}" if cutoff else ""
+    subprocess.run([os.environ["PROGRAM"], "stars.csv", *options.split()], check=True, timeout=120)
 
-fates, light = [], Counter()
-for star, source in enumerate(rows_of("sources.csv")):
-    assert source["id"] == str(star), source
-    fates.append((source["tile"], source["star"]))
-    light[fates[-1]] += brightness[star]
+    fates, light = [], Counter()
+    for star, source in enumerate(rows_of("sources.csv")):
+        assert source["id"] == str(star), source
+        fates.append((source["tile"], source["star"]))
+        light[fates[-1]] += brightness[star]
 
-assert len(fates) == len(brightness), "a star is missing"
-assert +light == +Counter(read_tiles()), "light was lost or counted twice"
-assert all(len({fates[star] for star in group}) == 1 for group in groups), "a group didn't merge"
-assert all(fates[star][1] for star in labeled), "a labeled star became glow"
-assert [label["star"] for label in rows_of("labels.csv")] == [fates[star][1] for star in labeled]
+    assert len(fates) == len(brightness), "a star is missing"
+    assert +light == +Counter(read_tiles(cutoff)), "light was lost or counted twice"
+    for group in groups:
+        assert len({fates[star] for star in group}) == 1, "a group didn't merge"
+    assert all(fates[star][1] for star in labeled), "a labeled star became glow"
+    numbers = [label["star"] for label in rows_of("labels.csv")]
+    assert numbers == [fates[star][1] for star in labeled]
 
-ends = [(fates[start][1], fates[end][1]) for start, end in lines]
-assert all(start and end for start, end in ends), "the end of a line became glow"
-written = [(line["from"], line["to"]) for line in rows_of("lines.csv")]
-assert written == [(start, end) for start, end in ends if start != end]
+    ends = [(fates[start][1], fates[end][1]) for start, end in lines]
+    assert all(start and end for start, end in ends), "the end of a line became glow"
+    written = [(line["from"], line["to"]) for line in rows_of("lines.csv")]
+    assert written == [(start, end) for start, end in ends if start != end]
 
-brightest_in_glow = Counter()
-for star, (tile, number) in enumerate(fates):
-    if not number:
-        brightest_in_glow[tile] = max(brightest_in_glow[tile], brightness[star])
+    brightest_in_glow = Counter()
+    for star, (tile, number) in enumerate(fates):
+        if not number:
+            brightest_in_glow[tile] = max(brightest_in_glow[tile], brightness[star])
 
-pinned = {fates[star] for star in labeled} | {fates[star] for line in lines for star in line}
-for tile, number in light.keys() - pinned:
-    assert not number or light[tile, number] >= brightest_in_glow[tile], f"{number} is too faint"
+    pinned = {fates[star] for star in labeled} | {fates[star] for line in lines for star in line}
+    for tile, number in light.keys() - pinned:
+        least = max(brightest_in_glow[tile], cutoff)
+        assert not number or light[tile, number] >= least, f"{number} is too faint"
+
+    drawn = Counter(tile for tile, number in light if number)
+    for tile, brightest in brightest_in_glow.items():
+        assert brightest < cutoff or drawn[tile] == LIMIT, f"tile {tile} had room for {brightest}"
+
+
+inputs = write_inputs()
+for cutoff in [0, CUTOFF]:
+    check_run(*inputs, cutoff)
+    shutil.rmtree("sky")
