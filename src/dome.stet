@@ -62,7 +62,7 @@ pub fn build(
     chains.nothing_strays(result.merged, stars, reach, shift)
   }
 
-  // Each tile has just the points in its part of the sky, and shows no more than it can.
+  // Each tile has just the points in its part of the sky, and keeps to the limit and the cutoff.
   claim if succeeds {
     result.tiles.size == grid.tiles.size and every index, tile in result.tiles {
       tile.is_fitted(limit, min_brightness)
@@ -72,7 +72,19 @@ pub fn build(
     }
   }
 
-  // No label or line loses its star.
+  // The report judges the tiles by the cutoff that they were fitted to. If it says that one had too
+  // many points, that tile is full, and otherwise it has lost nothing that made the cut.
+  claim if succeeds {
+    result.min_brightness == min_brightness and every tile in result.tiles {
+      if tile.had_too_many(min_brightness) {
+        tile.points.size == limit and any lost in tile.faded { lost.brightness >= min_brightness }
+      } else {
+        every lost in tile.faded { lost.brightness < min_brightness }
+      }
+    }
+  }
+
+  // No label or line loses its star, whatever the limit and the cutoff.
   claim if succeeds {
     every index, star in stars {
       if star.is_pinned {
