@@ -27,6 +27,7 @@ Build it with `stet release -o out/starfit`, and try it on a rough catalog of th
 | `--separation` | Stars that are this many arcseconds apart, or closer, merge. |
 | `--max-shift` | Optional, from the separation to 648000. Splits a chain of close stars that would carry light more than this many arcseconds. |
 | `--limit` | The most points that a tile can hold. |
+| `--min-brightness` | Optional, a whole number on the catalog's scale. A fainter point becomes glow even if its tile has room. |
 | `--out` | The folder to write. It has to be new or empty, in a folder that exists, and not a link or `.`. |
 | `--labels`, `--lines` | Optional. The stars that they use always stay points. |
 | `--epoch` | The Julian year of the catalog's positions: 2000 by default, and 2016 for Gaia DR3. |
@@ -45,6 +46,16 @@ does the same, and so on.
 
 The summary gains a line such as `Chains:     1 split into 7 points`, and chains.csv lists the chains
 that were split. If nearly all the stars are in such chains, a run takes about twice as long.
+
+## One cutoff for the whole sky
+
+A large catalog fills every tile, so the Milky Way gets no more points than the empty sky. With
+`--min-brightness N`, each point that's fainter than N, after merging and splitting, becomes glow, and
+the limit applies to those that are left. A point that a label or a line uses is still drawn, however
+faint, so a depth can be below N.
+
+A tile only "had too many points" if the limit turned a point of N or more into glow. If none did,
+every point of N or more is drawn. The summary's depths leave out the tiles that the cutoff empties.
 
 ## Files
 
@@ -87,8 +98,11 @@ The sky:
   a line uses is within the separation. Refusing a max shift below the separation is only tested.
 - Either way, no two points are within the separation of each other.
 - Each point stands on its brightest star, inside its tile's bounds and no other tile's.
-- No tile draws more than its limit. A point only becomes glow if its tile is full, and only points
-  that labels or lines use are drawn in place of a brighter one.
+- No tile draws more than its limit. A point that's at least as bright as the cutoff, which is 0 by
+  default, only becomes glow if its tile is full. Only points that labels or lines use are drawn
+  below the cutoff, or in place of a brighter one.
+- A tile has too many points just when its glow has one that made the cut, and it's then full.
+  Counting those tiles in the summary is only tested.
 - Building the sky is refused just when labels and lines need more points than the limit in some
   tile. The refusal lists just those tiles, and what each one needs. Its wording is only tested.
 - A tile's points are brightest first. Ties go as NOTES.md says, both in that order and in which
@@ -111,8 +125,8 @@ Numbers, labels and lines:
 The command:
 
 - The sky that it saves is built from all the stars, labels and lines that it read, with the limit,
-  separation, max shift and number of bands that were asked for. That each option's file is the one
-  that's read is only tested.
+  cutoff, separation, max shift and number of bands that were asked for. That each option's file is
+  the one that's read is only tested, and so is refusing a cutoff that's out of range.
 - Once the options are accepted, it exits with 0 just when saving the folder succeeded.
 - It only writes files through the library's call that saves a whole folder, and never lets that
   call replace a folder with anything in it. That the call keeps its promise is only tested.
@@ -130,9 +144,9 @@ The command:
   file is overwritten, even one that appears during the run.
 
 A plain model checks every file, the summary and the exit code on random skies, which are crowded at
-the poles and the tiles' corners. It varies the motion, date, epoch, separation, max shift and limit,
-and uses from 1 to 9 bands. A script checks the files written for 580,000 stars, and another checks
-each star's point when the chains among 200,000 are split.
+the poles and the tiles' corners. It varies the motion, date, epoch, separation, max shift, limit and
+cutoff, and uses from 1 to 9 bands. A script checks the files written for 580,000 stars, with and
+without a cutoff, and another checks each star's point when the chains among 200,000 are split.
 
 ## What's checked as it runs
 
