@@ -80,35 +80,42 @@ Inputs are UTF-8 CSV with a header, and their columns may be in any order.
 
 ## What's proved
 
-The proofs start from the moved stars and the cells of the label and line files. They end at the
-rows that are handed to the CSV writer. They say what's true if a run gets that far, and not that it
-never stops on one of the checks at the end of this page.
+The proofs cover the work between reading and writing: from the stars on the show's date, and the
+rows of labels and lines, to the rows that are ready to be saved. Reading the inputs and options,
+moving the stars, writing the files and everything that's printed are only tested. A run could also
+stop early, on one of the checks at the end of this page.
 
-The sky:
+Merging, where two stars are "close" if they're within the separation:
 
-- Each point is exactly as bright as its stars together, each point is either drawn or in one tile's
-  glow, and all the points and glow add up to the catalog's brightness.
-- Without `--max-shift`, two stars are in the same point just when they're close, or a chain of close
-  pairs links them, whatever their tiles. Closeness is measured between places in three dimensions.
-  Turning positions, the separation and the max shift into places and distances is only tested.
-- With it, just the chains that "Long chains" describes are split, and in that way: each of their
-  stars goes to a point within the separation, and if there are several, to the one that stands on
-  the brightest star. No point has stars from two chains.
-- With it, each star is within the max shift or the separation of its point, and one that a label or
-  a line uses is within the separation. Refusing a max shift below the separation is only tested.
-- Either way, no two points are within the separation of each other.
-- Each point stands on its brightest star, inside its tile's bounds and no other tile's.
+- Without `--max-shift`, two stars are in the same point just when they're close, or a chain of
+  close pairs links them, whatever their tiles.
+- With `--max-shift`, just the chains that "Long chains" describes are split. Each of their stars
+  goes to a close point, and if there are several, to the one that stands on the brightest star. No
+  point has stars from two chains.
+- With `--max-shift`, each star is within the max shift of its point, or close to it. One that a
+  label or a line uses is always close to it.
+- Either way, no two points are close, and each point stands on its brightest star.
+
+These rules are proved for distances in three dimensions. That those distances match the angles on
+the sky is only tested.
+
+Light and tiles:
+
+- No light is lost or counted twice. Each point is exactly as bright as its stars together, and is
+  either drawn or in its tile's glow. The points and the glow add up to the catalog's brightness.
+- Each point is inside its tile's bounds, and no other tile's.
 - No tile draws more than its limit. A point that's at least as bright as the cutoff, which is 0 by
-  default, only becomes glow if its tile is full. Only points that labels or lines use are drawn
-  below the cutoff, or in place of a brighter one.
-- A tile has too many points just when its glow has one that made the cut, and it's then full.
-  Counting those tiles in the summary is only tested.
-- Building the sky is refused just when labels and lines need more points than the limit in some
-  tile. The refusal lists just those tiles, and what each one needs. Its wording is only tested.
-- A tile's points are brightest first. Ties go as NOTES.md says, both in that order and in which
-  star leads a point and which points fade. The last one, by the catalog's rows, is only tested.
-- A tile's depth is the brightness of its faintest point that nothing in its glow outshines, and it
-  only has no depth if there's no such point. Printing it in the report is only tested.
+  default, only becomes glow if its tile is full.
+- Only points that labels or lines use are drawn below the cutoff, or in place of a brighter one.
+- A tile "had too many points" just when its glow has a point that's at least as bright as the
+  cutoff.
+- A sky is refused as too full just when labels and lines need more points than the limit in some
+  tile. Just those tiles are found, each with the number of points that it needs.
+- A tile's points are brightest first. Of two equally bright stars or points, the southern one comes
+  first, and then the one with the lower right ascension. That also settles which star a point
+  stands on, and which points become glow.
+- A tile's depth is the brightness of its faintest drawn point that nothing in its glow outshines.
+  It only has no depth if there's no such point.
 
 Numbers, labels and lines:
 
@@ -117,29 +124,32 @@ Numbers, labels and lines:
   that are drawn.
 - In a rewritten label or line, each id has become the number of the point that holds that star. The
   other cells and the rows' order are kept, and only a line with both ends at one point is left out.
-- The row for a point has that same number, and the point's brightness. The row for a tile has its
-  first number, its count of points and its glow. The row for a source star has its point's number,
-  or none if that point isn't drawn. Their other cells, and which rows go in which file, are only
-  tested.
+- In the rows that are ready to be saved, these cells are right: a point's `star` and `brightness`,
+  a tile's `tile`, `stars` and `glow`, its `first_star` if it draws any, and `star` in sources.csv.
+  The points' `ra` and `dec`, the tiles' bounds, and `id` and `tile` in sources.csv are only tested.
 
 The command:
 
 - The sky that it saves is built from all the stars, labels and lines that it read, with the limit,
-  cutoff, separation, max shift and number of bands that were asked for. That each option's file is
-  the one that's read is only tested, and so is refusing a cutoff that's out of range.
+  cutoff, separation, max shift and number of bands that it read from the options.
 - Once the options are accepted, it exits with 0 just when saving the folder succeeded.
-- It only writes files through the library's call that saves a whole folder, and never lets that
-  call replace a folder with anything in it. That the call keeps its promise is only tested.
+- It only writes files by asking Stet's library to save one whole folder, and never gives it
+  permission to replace a folder with anything in it.
 
 ## What's only tested
 
-- Reading the CSV files, with no row left out and each star kept with its id, and moving the stars
-  to the date.
+- Reading the options, and refusing bad ones, such as a cutoff that's out of range or a max shift
+  below the separation.
+- Reading the right CSV files, with no row left out and each star kept with its id, and moving the
+  stars to the date.
 - That tiles have about the same area.
 - That merging stays fast in a crowd, even one that's ringed by stars just out of its reach.
 - That splitting stays fast in a crowd or a long row.
+- That the earlier row names a point or a chain, if two stars have the same brightness and place.
 - The list of split chains, with its counts, distances and order.
-- Writing the files, the report and the warning.
+- Writing the files, with every row in the right one.
+- The summary, the report, the warning and the error messages, including their counts, depths and
+  lists of tiles. Which of the exit codes 1, 2 and 3 a failure gets.
 - That the folder is whole or absent after a crash, a failing disk or two runs at once, and that no
   file is overwritten, even one that appears during the run.
 
