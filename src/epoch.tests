@@ -71,3 +71,19 @@ test "a second ref_epoch column is refused, unless --epoch is given" with scenar
     expect run_command("{fit} --epoch 2016").exit_code == 0
   })
 }
+
+// What a year might be written with, well or badly.
+const pieces: List<Text> = [
+  "0", "1", "2016", "9999", "10000", ".", ".5", "-", "+", "e", "e3", "_", "J", "0x", "NaN", "inf",
+]
+
+test "a cell means what the same text means to --epoch" (first: u8, second: u8?, third: u8?)
+    with scenarios {
+  year =
+    [some(first), second, third].filter_map(n => n.map(i => pieces[Int(i) % pieces.size])).join("")
+  with_stars(header + "a,10,20,0,10000,1,{year}\n", () => {
+    by_option = run_command(fit.replace("sky", "option") + " --epoch={year}")
+    expect run_command(fit).exit_code == by_option.exit_code
+    expect read_file("sky/tiles/3.csv") == read_file("option/tiles/3.csv")
+  })
+}

@@ -15,7 +15,7 @@ data Show {
   year: Int,
   month: Int,
   day: Int,
-  epoch: F64,
+  epoch: F64?,
   bands: Int,
   separation: F64,
   limit: Int,
@@ -119,20 +119,23 @@ fn random_stars(edit rng: random.Rng, show: Show) -> List<Star> {
   })
 }
 
-// Julian years from the epoch to the show, by way of Fliegel and Van Flandern's day number.
-fn Show.years(self) -> F64 {
+// Julian years to the show for a row with this ref_epoch, by way of Fliegel and Van Flandern's day
+// number.
+fn Show.years(self, ref_epoch: F64?) -> F64 {
+  epoch = @epoch else ref_epoch else 2000.0
   early = (@month - 14) / 12
   day_number = 1461 * (@year + 4800 + early) / 4
     + 367 * (@month - 2 - 12 * early) / 12
     - 3 * ((@year + 4900 + early) / 100) / 4
     + @day
     - 32075
-  (F64(day_number - 2_451_545) - 0.5 - (@epoch - 2000.0) * 365.25) / 365.25
+  (F64(day_number - 2_451_545) - 0.5 - (epoch - 2000.0) * 365.25) / 365.25
 }
 
 fn Show.options(self) -> Text {
   date = "{@year.zero_pad(4)}-{@month.zero_pad(2)}-{@day.zero_pad(2)}"
-  "--date {date} --epoch {@epoch} --bands {@bands} --limit {@limit} --separation {@separation}"
+  "--date {date} --bands {@bands} --limit {@limit} --separation {@separation}"
+    + (if @epoch is some(year) { " --epoch {year}" } else { "" })
     + (if @max_shift is some(shift) { " --max-shift {shift}" } else { "" })
     + (if @min_brightness is some(cutoff) { " --min-brightness {cutoff}" } else { "" })
 }
@@ -146,7 +149,32 @@ fn catalog_row(star: Star, years: F64) -> Text {
   east = to.cos() * turn.sin() / along
   north = (from.cos() * to.sin() - from.sin() * to.cos() * turn.cos()) / along
   motion = [east, north].map(angle => "{angle.to_degrees() * 3_600_000.0 / years}").join(",")
-  "s{star.id},{degrees(star.listed.ra)},{degrees(star.listed.dec)},{motion},{star.brightness}\n"
+  "s{star.id},{degrees(star.listed.ra)},{degrees(star.listed.dec)},{motion},{star.brightness}"
+}
+
+// None is a blank. A star needs a year or more to reach its place at a motion that's allowed.
+fn random_ref_epoch(edit rng: random.Rng, show: Show) -> F64? {
+  loop {
+    year = pick(edit rng, [2016.0, 1991.25, 0.0, 9999.75, 0.25 * F64(rng.below(40_000))])
+    ref_epoch = if rng.chance(0.3) { none } else { some(year) }
+    if show.years(ref_epoch).abs() >= 1.0 { return ref_epoch }
+  }
+}
+
+// The rows have a mix of years. If those are all blank, the column may be left out.
+fn random_catalog(edit rng: random.Rng, stars: [Star], show: Show) -> Text {
+  ref_epochs = List.filled_by(rng.between(1, 4), _ => random_ref_epoch(edit rng, show))
+  has_column = ref_epochs.any(year => year is not none) or rng.chance(0.5)
+  var text = "id,ra,dec,pm_ra,pm_dec,brightness" + (if has_column { ",ref_epoch" } else { "" })
+  for star in stars {
+    ref_epoch = pick(edit rng, ref_epochs)
+    text.add("\n" + catalog_row(star, show.years(ref_epoch)))
+    if has_column {
+      text.add(if ref_epoch is some(year) { ",{year}" } else { "," })
+    }
+  }
+
+  text + "\n"
 }
 
 // The haversine formula.
@@ -420,8 +448,7 @@ fn check_random_sky(edit rng: random.Rng, take show: Show, has_cutoff: Bool = fa
   labels = List.filled_by(rng.below(4), _ => rng.below(stars.size))
   lines = List.filled_by(rng.below(5), _ => (rng.below(stars.size), rng.below(stars.size)))
 
-  catalog = "id,ra,dec,pm_ra,pm_dec,brightness\n"
-    + stars.map(star => catalog_row(star, show.years())).join("")
+  catalog = random_catalog(edit rng, stars, show)
   label_file = "star\n" + labels.map(id => "s{id}\n").join("")
   line_file = "from,to\n" + lines.map(((from, to)) => "s{from},s{to}\n").join("")
   pinned = labels + lines.map(line => line.0) + lines.map(line => line.1)
@@ -483,4 +510,11 @@ test "with a cutoff, the command does what the model does" (seed: u64) with scen
   var show = random_show(edit rng)
   if rng.chance(0.5) { show.max_shift = random_max_shift(edit rng, show.separation) }
   check_random_sky(edit rng, show, has_cutoff: true)
+}
+
+test "without --epoch, the command does what the model does" (seed: u64) with scenarios {
+  var rng = random.new(seed)
+  var show = random_show(edit rng)
+  show.epoch = none
+  check_random_sky(edit rng, show)
 }
