@@ -25,6 +25,7 @@
 9. With `--max-shift`, no star's light is merged into a point that's farther away than that, and no
    label or line end moves farther than the separation.
 10. A point that's fainter than `--min-brightness` is glow, unless a label or a line uses it.
+11. Without `--epoch`, each star moves from the year that its own row gives.
 
 ## Other rules
 - Stars that are linked by close pairs are a chain. Without `--max-shift`, each chain is one point.
@@ -36,6 +37,8 @@
 - A star moves in a straight line across the line of sight, to midnight UTC at the start of the
   show's date. The coordinates stay in the catalog's frame, with no precession.
 - A blank motion counts as none. A motion of more than a full turn a year is refused as a mistake.
+- Without `--epoch`, a `ref_epoch` that the option wouldn't accept is refused, even for a star with
+  no motion. So is a second column of that name.
 - Positions are rounded to a ten-millionth of a degree before stars are merged or put in tiles. So a
   pair that's within half a milliarcsecond of the separation may fall on either side of it. The
   max shift is measured in the same way.

@@ -30,7 +30,7 @@ Build it with `stet release -o out/starfit`, and try it on a rough catalog of th
 | `--min-brightness` | Optional, a whole number on the catalog's scale. A fainter point becomes glow even if its tile has room. |
 | `--out` | The folder to write. It has to be new or empty, in a folder that exists, and not a link or `.`. |
 | `--labels`, `--lines` | Optional. The stars that they use always stay points. |
-| `--epoch` | The Julian year of the catalog's positions: 2000 by default, and 2016 for Gaia DR3. |
+| `--epoch` | Optional, from 0 to 9999. The Julian year of every star's position, such as 2016 for Gaia DR3. With it, the catalog's `ref_epoch` is ignored. |
 | `--bands` | Rows of tiles from pole to pole, from 1 to 360. The default, 18, makes 412 tiles of about 10° by 10°. |
 
 It exits with 1 if labels and lines need more points than a tile holds, 2 for a bad option or input,
@@ -63,7 +63,7 @@ Inputs are UTF-8 CSV with a header, and their columns may be in any order.
 
 | Input | Columns |
 |-|-|
-| Catalog | `id` is any unique text. `ra` and `dec` are in degrees. `pm_ra` (which includes cos dec) and `pm_dec` are in milliarcseconds a year, or blank. `brightness` is a whole number on a linear scale, not a magnitude. Other columns are ignored. |
+| Catalog | `id` is any unique text. `ra` and `dec` are in degrees. `pm_ra` (which includes cos dec) and `pm_dec` are in milliarcseconds a year, or blank. `brightness` is a whole number on a linear scale, not a magnitude. `ref_epoch` is the year of that row's position, and is 2000 if it's blank or there's no such column. Other columns are ignored. |
 | Labels | `star` is an id. Other columns are passed on. |
 | Lines | `from` and `to` are ids. Other columns are passed on. |
 
@@ -140,8 +140,8 @@ The command:
 
 - Reading the options, and refusing bad ones, such as a cutoff that's out of range or a max shift
   below the separation.
-- Reading the right CSV files, with no row left out and each star kept with its id, and moving the
-  stars to the date.
+- Reading the right CSV files, with no row left out and each star kept with its id, and moving each
+  star from its year to the date.
 - That tiles have about the same area.
 - That merging stays fast in a crowd, even one that's ringed by stars just out of its reach.
 - That splitting stays fast in a crowd or a long row.
@@ -154,9 +154,10 @@ The command:
   file is overwritten, even one that appears during the run.
 
 A plain model checks every file, the summary and the exit code on random skies, which are crowded at
-the poles and the tiles' corners. It varies the motion, date, epoch, separation, max shift, limit and
-cutoff, and uses from 1 to 9 bands. A script checks the files written for 580,000 stars, with and
-without a cutoff, and another checks each star's point when the chains among 200,000 are split.
+the poles and the tiles' corners. It varies the motion, date, epoch, each row's year, separation, max
+shift, limit and cutoff, and uses from 1 to 9 bands. A script checks the files written for 580,000
+stars, with and without a cutoff, and another checks each star's point when the chains among 200,000
+are split.
 
 ## What's checked as it runs
 

@@ -1,4 +1,5 @@
 // Reads the source catalog, and moves each star to the show's date as it's read.
+import time
 import ./merging { Brightness, Star }
 import ./sheets { Sheet }
 import ./sky { Listing }
@@ -6,19 +7,33 @@ import ./sky { Listing }
 // A full turn of the sky each year, in milliarcseconds. The fastest real star moves about 10,400.
 const max_motion = 1_296_000_000
 
+// The Julian year of a star's position. These are the same years as a date can have.
+pub type Epoch = F64 where 0.0 <= it < 10_000.0, "has to be a year from 0 to 9999"
+
+const default_epoch: Epoch = 2000.0
+
 // The ids and the stars are both in the order of the file's rows.
 pub data Catalog { ids: Set<Text>, stars: List<Star> }
 
-// `years` is the time from the catalog's epoch to the show.
-pub fn read(path: Path, years: F64) -> Catalog {
+// An `epoch` holds for every star. Without one, each row gives its own.
+pub fn read(path: Path, date: time.Date, epoch: Epoch?) -> Catalog {
   // Since the total fits, so does every point and every glow.
   claim if succeeds { result.stars.sum(star => star.brightness) <= Int.max_value() }
   claim if succeeds { result.ids.size == result.stars.size }
+
+  claim before Listing.position_after(_, years) {
+    if epoch is some(year) {
+      identical(years, sky.years_between(year, date))
+    } else {
+      last epoch_in(_, _) returned year and identical(years, sky.years_between(year, date))
+    }
+  }
 
   var sheet = sheets.open(path)
   (id, ra, dec) = (sheet.column("id"), sheet.column("ra"), sheet.column("dec"))
   (pm_ra, pm_dec) = (sheet.column("pm_ra"), sheet.column("pm_dec"))
   brightness = sheet.column("brightness")
+  ref_epoch = if epoch is none { sheet.optional_column("ref_epoch") } else { none }
 
   var ids = Set<Text>(), stars = List<Star>(), total = 0
   while sheet.next() {
@@ -36,6 +51,7 @@ pub fn read(path: Path, years: F64) -> Catalog {
       pm_dec: motion_in(sheet, pm_dec),
     }
 
+    years = sky.years_between(epoch else epoch_in(sheet, ref_epoch), date)
     light = brightness_in(sheet, brightness)
     total = total.checked_add(light)
       else fail sheet.mistake("the total brightness is over {Int.max_value()}")
@@ -60,6 +76,14 @@ fn motion_in(sheet: Sheet, column: Size) -> F64 {
   } else {
     number_in(sheet, column, -max_motion, max_motion)
   }
+}
+
+fn epoch_in(sheet: Sheet, column: Size?) -> Epoch {
+  cell = sheet.cell(column else return default_epoch)
+  if cell.is_empty() { return default_epoch }
+  if cell.to_float() is some(number) and Epoch.of(number) is some(year) { return year }
+
+  fail sheet.mistake("ref_epoch has to be a year from 0 to 9999, or blank")
 }
 
 fn brightness_in(sheet: Sheet, column: Size) -> Brightness {

@@ -5,10 +5,13 @@ with Fs, Disk, FileInfo, FileControl = FakeDisk.new()
 
 const header = "id,ra,dec,pm_ra,pm_dec,brightness\n"
 
-// Returns each star after ten years, or else the mistake.
+// This day begins exactly ten Julian years after the epoch 2000.
+const date = time.Date { year: 2010, month: 1, day: 1 }
+
+// Returns each star on that day, or else the mistake.
 fn outcome(contents: [u8]) -> Text {
   Fs.files["in.csv"] = copy contents
-  catalog = read("in.csv", 10.0) catch BadInput(mistake) { return mistake.message }
+  catalog = read("in.csv", date, none) catch BadInput(mistake) { return mistake.message }
   List
     .filled_by(catalog.stars.size, row => {
       star = catalog.stars[row]
@@ -62,6 +65,17 @@ table BadRow  | row: Str                        | message: Str {
 test "a bad row is refused, with its line" {
   bad = each(BadRow.all)
   expect outcome(header + "a,0,0,0,0,1\n{bad.row}\n") == "in.csv, line 3: {bad.message}"
+}
+
+test "ref_epoch is found by name, and spaces in it don't count" {
+  expect outcome(" ref_epoch ," + header + " 1990 ,a,10,20,0,3600,5\n ,b,10,20,0,3600,5\n")
+    == "a 10 20.02 5; b 10 20.01 5"
+}
+
+test "a bad ref_epoch is refused, even for a star that doesn't move" {
+  year = each("-0.1", "10000", "NaN", "inf", "J2016", "2016-01-01", "2457389.0")
+  expect outcome("ref_epoch," + header + "{year},a,10,20,,,5\n")
+    == "in.csv, line 2: ref_epoch has to be a year from 0 to 9999, or blank"
 }
 
 test "a row of over 1 MiB is refused, and not skipped" {

@@ -6,7 +6,7 @@ import file_trees
 import io
 import system
 import time
-import ./catalog
+import ./catalog { Epoch }
 import ./dome { Overfull }
 import ./grid { BandCount, Grid }
 import ./merging { Brightness }
@@ -14,7 +14,6 @@ import ./output
 import ./overlays { Overlay }
 import ./report { Report }
 import ./sheets { BadInput }
-import ./sky
 import ./space { Separation }
 import ./tiles { Limit }
 
@@ -35,17 +34,17 @@ claim never uses Console except [cli.read, cli.report, io.write_stdout]
 
 // Fits a star catalog into a planetarium's sky tiles.
 data Options {
-  catalog: cli.File,               // CSV with id, ra, dec, pm_ra, pm_dec and brightness
-  out: cli.File,                   // the folder to create
-  date: time.Date,                 // the day of the show, such as 2027-03-01
-  limit: Limit,                    // the most stars that a tile can hold
-  separation: Separation,          // merge stars that are this close or closer
-  max_shift: Separation?,          // split chains that reach beyond this, no less than --separation
+  catalog: cli.File,  // CSV with id, ra, dec, pm_ra, pm_dec and brightness
+  out: cli.File,  // the folder to create
+  date: time.Date,  // the day of the show, such as 2027-03-01
+  limit: Limit,  // the most stars that a tile can hold
+  separation: Separation,  // merge stars that are this close or closer
+  max_shift: Separation?,  // split chains that reach beyond this, no less than --separation
   min_brightness: Brightness = 0,  // fainter points become glow, unless a label or line uses them
-  labels: cli.File?,               // CSV with a column called star
-  lines: cli.File?,                // CSV with columns called from and to
-  epoch: Epoch = 2000.0,           // the year of the catalog's positions
-  bands: BandCount = 18,           // rows of tiles from pole to pole
+  labels: cli.File?,  // CSV with a column called star
+  lines: cli.File?,  // CSV with columns called from and to
+  epoch: Epoch?,  // the year of all positions, in place of each row's ref_epoch or 2000
+  bands: BandCount = 18,  // rows of tiles from pole to pole
 }
   where max_shift is none or (max_shift is some(shift) and shift >= separation),
     "--max-shift can't be less than --separation"
@@ -59,9 +58,6 @@ Options is cli.Cli {
   min_brightness as "--min-brightness N"
   epoch as "--epoch YEAR"
 }
-
-// The same years as a date can have.
-type Epoch = F64 where 0.0 <= it < 10_000.0, "has to be a year from 0 to 9999"
 
 // Why the sky can't be saved under the name that was given.
 table BadOutput | message: Str {
@@ -79,8 +75,9 @@ fn run(options: Options) {
       and reach == space.reach_of(options.separation)
       and max_shift == options.max_shift.map(shift => space.reach_of(shift))
       and any Grid.new(bands) returned cut { bands == options.bands and grid == cut }
-      and any catalog.read(_, years) returned listed {
-        identical(years, sky.years_between(options.epoch, options.date))
+      and any catalog.read(_, date, epoch) returned listed {
+        date == options.date
+          and identical(epoch, options.epoch)
           and any read_overlays(_, ids) returned used {
             identical(ids, listed.ids) and overlays.are_pinned_for(used, listed.stars, stars)
           }
@@ -90,7 +87,7 @@ fn run(options: Options) {
   claim before output.save(_, saved, ids, written, _) {
     any dome.build(_, _, _, _, _, _) returned whole { identical(saved, whole) }
       and any read_overlays(_, _) returned used { written == used }
-      and any catalog.read(_, _) returned listed { identical(ids, listed.ids) }
+      and any catalog.read(_, _, _) returned listed { identical(ids, listed.ids) }
   }
 
   claim succeeds == (output.save returned _)
@@ -98,7 +95,7 @@ fn run(options: Options) {
   // Saving would refuse too, but only after all the work.
   check_output(options.out)
 
-  var source = catalog.read(options.catalog.path(), sky.years_between(options.epoch, options.date))
+  var source = catalog.read(options.catalog.path(), options.date, options.epoch)
   drawn_over = read_overlays(options, source.ids)
   overlays.pin(edit source.stars, drawn_over)
 

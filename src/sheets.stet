@@ -33,13 +33,15 @@ pub fn Sheet.header(self) -> [Text] { @rows.names }
 
 // Finds a column that the file has to have.
 pub fn Sheet.column(self, name: Str) -> Size {
-  found = @rows.names.find_where(heading => heading.trim() == name)
-    else fail BadInput { message: "{@name}: there's no column called {name}" }
+  @optional_column(name) else fail BadInput { message: "{@name}: there's no column called {name}" }
+}
+
+pub fn Sheet.optional_column(self, name: Str) -> Size? {
   if @rows.names.count(heading => heading.trim() == name) > 1 {
     fail BadInput { message: "{@name}: more than one column is called {name}" }
   }
 
-  found
+  @rows.names.find_where(heading => heading.trim() == name)
 }
 
 // Moves to the next row, or returns false at the end of the file.
