@@ -1,5 +1,6 @@
 // What becomes of an empty --out folder, when the real main runs on a simulated machine.
 import file_details
+import random
 import unix { Metadata }
 import server/scenarios { CommandResult, main_host, read_file, run_command }
 import ./main
@@ -32,6 +33,12 @@ fn group_and_mode(path: Path) -> Text {
   "{found.group} {found.mode.to_radix(8)}"
 }
 
+fn set_umask(mask: Int) {
+  main_host().edit_disk(disk => { disk.default_umask = mask })
+}
+
+fn pick(edit rng: random.Rng, choices: [Int]) -> Int { choices[rng.below(choices.size)] }
+
 test "the dome isn't shut out of its folder" with scenarios {
   with_tool(() => {
     make_folder("shows", 0o755)
@@ -39,5 +46,47 @@ test "the dome isn't shut out of its folder" with scenarios {
     result = run_command("stars.csv {options}")
     expect group_and_mode("shows/sky") == "50 2770"
     expect result.exit_code == 2 and read_file("shows/sky/tiles.csv") is none
+  })
+}
+
+test "any empty folder keeps its owner, group and mode, or is refused before any work" (seed: u64)
+    with scenarios {
+  var rng = random.new(seed)
+  groups = [0, dome_group]
+  (parent_mode, parent_group) = (pick(edit rng, [0o755, 0o2775, 0o1777]), pick(edit rng, groups))
+  mode = pick(edit rng, [0, 0, 0, 0o2000, 0o2000, 0o1000, 0o4000])
+    | pick(edit rng, [0o700, 0o700, 0o700, 0o500])
+    | rng.below(0o100)
+  (group, user) = (pick(edit rng, groups), pick(edit rng, [0, 0, 0, 1000]))
+  umask = pick(edit rng, [0, 0o002, 0o022, 0o077, rng.below(0o100)])
+  with_tool(() => {
+    make_folder("shows", parent_mode, parent_group)
+    make_folder("shows/sky", mode, group, user)
+    set_umask(umask)
+    before = look_at("shows/sky")
+    result = run_command("stars.csv {options}")
+    after = look_at("shows/sky")
+    if result.exit_code == 0 {
+      expect (after.user, after.group, after.mode) == (user, group, mode)
+      expect look_at("shows/sky/tiles.csv").mode == 0o666 & ~umask
+    } else {
+      expect result.exit_code == 2 and result.stderr.starts_with("starfit: shows/sky ")
+      expect after == Metadata { ..before, accessed: after.accessed }
+      expect run_command("absent.csv {options}") == result
+    }
+  })
+}
+
+test "a folder as mkdir makes it is accepted, and keeps its group and mode" with scenarios {
+  (parent_mode, parent_group) = (each(0o755, 0o2775), each(0, dome_group))
+  (made_under, run_under) = (each(0o002, 0o022, 0o077), each(0o002, 0o022, 0o077))
+  with_tool(() => {
+    make_folder("shows", parent_mode, parent_group)
+    set_umask(made_under)
+    main_host().run_function(() => file_details.make_folder("shows/sky", 0o777))
+    before = group_and_mode("shows/sky")
+    set_umask(run_under)
+    expect run_command("stars.csv {options}").exit_code == 0
+    expect group_and_mode("shows/sky") == before
   })
 }
