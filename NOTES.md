@@ -26,6 +26,7 @@
    label or line end moves farther than the separation.
 10. A point that's fainter than `--min-brightness` is glow, unless a label or a line uses it.
 11. Without `--epoch`, each star moves from the year that its own row gives.
+12. A run never changes an existing `--out` folder's group or mode.
 
 ## Other rules
 - Stars that are linked by close pairs are a chain. Without `--max-shift`, each chain is one point.
@@ -66,6 +67,6 @@
   id, an id that the catalog lacks, a row of over 1 MiB, and a total brightness of 2^63 or more.
 - An option that's given twice is refused. Several files of labels or lines have to be joined first.
 - Spaces around ids, numbers and column names are ignored. Ids are otherwise compared exactly.
-- An empty folder given as `--out` is replaced and not filled, so it loses its group and access list,
-  and a shell that's in it has to enter it again. It can't be named by a link or by `.`.
+- An empty folder given as `--out` is replaced and not filled, so a shell that's in it has to enter
+  it again. It's checked once more just before saving, and a refusal then also exits with 2.
 - A run that's killed may leave `.partial-tree-of-NAME` beside `--out`. The next save removes it.

@@ -28,7 +28,7 @@ Build it with `stet release -o out/starfit`, and try it on a rough catalog of th
 | `--max-shift` | Optional, from the separation to 648000. Splits a chain of close stars that would carry light more than this many arcseconds. |
 | `--limit` | The most points that a tile can hold. |
 | `--min-brightness` | Optional, a whole number on the catalog's scale. A fainter point becomes glow even if its tile has room. |
-| `--out` | The folder to write. It has to be new or empty, in a folder that exists, and not a link or `.`. |
+| `--out` | The folder to write. It has to be new or empty, in a folder that exists, and not a link or `.`. See "An empty folder" below. |
 | `--labels`, `--lines` | Optional. The stars that they use always stay points. |
 | `--epoch` | Optional, from 0 to 9999. The Julian year of every star's position, such as 2016 for Gaia DR3. With it, the catalog's `ref_epoch` is ignored. |
 | `--bands` | Rows of tiles from pole to pole, from 1 to 360. The default, 18, makes 412 tiles of about 10° by 10°. |
@@ -56,6 +56,21 @@ faint, so a depth can be below N.
 
 A tile only "had too many points" if the limit turned a point of N or more into glow. If none did,
 every point of N or more is drawn. The summary's depths leave out the tiles that the cutoff empties.
+
+## An empty folder
+
+The dome never gets half a sky, because the finished folder takes the place of an empty `--out` in one
+step. It comes back with the same group and mode, whatever the umask. Where it couldn't, the command
+exits with 2 before any work, and says why. That's when the folder:
+
+- belongs to another user, or is a mount point;
+- has a group or a set-group-ID bit that a new folder beside it wouldn't get;
+- has the sticky or set-user-ID bit, or doesn't give its owner every permission.
+
+So to share the sky through the dome's group, give that group and mode 2770 to the folder above, and
+name a new `--out` inside it. The files always follow the umask, which has to let the dome read them.
+
+A change that's made to the empty folder in the seconds while the sky is being saved is lost.
 
 ## Files
 
@@ -150,6 +165,7 @@ The command:
 - Writing the files, with every row in the right one.
 - The summary, the report, the warning and the error messages, including their counts, depths and
   lists of tiles. Which of the exit codes 1, 2 and 3 a failure gets.
+- That an empty folder keeps its group and mode, or is refused before any work.
 - That the folder is whole or absent after a crash, a failing disk or two runs at once, and that no
   file is overwritten, even one that appears during the run.
 

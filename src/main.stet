@@ -6,8 +6,10 @@ import file_trees
 import io
 import system
 import time
+import unix { Metadata }
 import ./catalog { Epoch }
 import ./dome { Overfull }
+import ./empty_folder { Irreplaceable }
 import ./grid { BandCount, Grid }
 import ./merging { Brightness }
 import ./output
@@ -84,7 +86,7 @@ fn run(options: Options) {
       }
   }
 
-  claim before output.save(_, saved, ids, written, _) {
+  claim before output.save(_, _, saved, ids, written, _) {
     any dome.build(_, _, _, _, _, _) returned whole { identical(saved, whole) }
       and any read_overlays(_, _) returned used { written == used }
       and any catalog.read(_, _, _) returned listed { identical(ids, listed.ids) }
@@ -93,7 +95,7 @@ fn run(options: Options) {
   claim succeeds == (output.save returned _)
 
   // Saving would refuse too, but only after all the work.
-  check_output(options.out)
+  _ = check_output(options.out)
 
   var source = catalog.read(options.catalog.path(), options.date, options.epoch)
   drawn_over = read_overlays(options, source.ids)
@@ -110,8 +112,12 @@ fn run(options: Options) {
     options.min_brightness,
   )
   findings = Report(source, built, drawn_over, options.separation)
+
+  // The folder may have been made or changed during the work.
+  replaced = check_output(options.out)
   output.save(
     options.out.path(),
+    replaced,
     built,
     source.ids,
     drawn_over,
@@ -153,8 +159,10 @@ fn read_overlays(options: Options, ids: Set<Text>) -> List<Overlay> {
   found
 }
 
-fn check_output(out: cli.File) {
-  if file_details.metadata(out.path(), follow: false) is some(found) {
+// Returns the empty folder that the sky will replace, if there is one.
+fn check_output(out: cli.File) -> Metadata? {
+  existing = file_details.metadata(out.path(), follow: false)
+  if existing is some(found) {
     if found.kind is :link { fail BadOutput.link }
     if found.kind is not :folder or not io.list_names(out.path()).is_empty() {
       fail BadOutput.taken
@@ -165,6 +173,9 @@ fn check_output(out: cli.File) {
   if out.text().split('/').filter(name => not name.is_empty()).last() is some("." | "..") {
     fail BadOutput.unnamed
   }
+
+  if existing is some(found) { empty_folder.check(out.path(), found) }
+  existing
 }
 
 fn report_overfull(overfull: Overfull, limit: Limit) -> u8 {
@@ -199,6 +210,10 @@ fn main() -> u8 {
       BadInput(mistake) => report_error(2, mistake.message)
       io.Error(unreadable) => report_error(2, unreadable.unquoted())
       BadOutput(reason) => report_error(2, "{options.out.text()} {reason.message}")
+      Irreplaceable(folder) => report_error(
+        2,
+        "{options.out.text()} {folder.reason}, so the sky can't replace it. Choose a new folder, which may be inside this one",
+      )
       error.Error(unsaved) => report_error(3, "couldn't save {options.out.text()}: {unsaved}")
     }
   }

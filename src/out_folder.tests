@@ -1,4 +1,5 @@
-// What becomes of an empty --out folder, when the real main runs on a simulated machine.
+// What becomes of an empty --out folder, when the real main runs on a simulated machine. Its
+// disk has no parents that pass on their group, so test/out_folder.py tries those.
 import file_details
 import random
 import unix { Metadata }
@@ -33,6 +34,14 @@ fn group_and_mode(path: Path) -> Text {
   "{found.group} {found.mode.to_radix(8)}"
 }
 
+fn refusal(reason: Str) -> CommandResult {
+  advice = "Choose a new folder, which may be inside this one"
+  CommandResult {
+    exit_code: 2,
+    stderr: "starfit: shows/sky {reason}, so the sky can't replace it. {advice}\n",
+  }
+}
+
 fn set_umask(mask: Int) {
   main_host().edit_disk(disk => { disk.default_umask = mask })
 }
@@ -45,7 +54,22 @@ test "the dome isn't shut out of its folder" with scenarios {
     make_folder("shows/sky", 0o2770, dome_group)
     result = run_command("stars.csv {options}")
     expect group_and_mode("shows/sky") == "50 2770"
-    expect result.exit_code == 2 and read_file("shows/sky/tiles.csv") is none
+    expect result == refusal("would have its group changed from 50 to 0")
+    expect read_file("shows/sky/tiles.csv") is none
+  })
+}
+
+test "a refusal says what's wrong with the folder" with scenarios {
+  (mode, user, is_mounted, reason) = each(
+    (0o1777, 0, false, "would have its mode changed from 1777 to 777"),
+    (0o755, 1000, false, "belongs to another user"),
+    (0o755, 0, true, "is a mount point"),
+  )
+  with_tool(() => {
+    make_folder("shows", 0o755)
+    make_folder("shows/sky", mode, user: user)
+    if is_mounted { main_host().edit_disk(disk => disk.mount("shows/sky")) }
+    expect run_command("stars.csv {options}") == refusal(reason)
   })
 }
 
@@ -53,8 +77,8 @@ test "any empty folder keeps its owner, group and mode, or is refused before any
     with scenarios {
   var rng = random.new(seed)
   groups = [0, dome_group]
-  (parent_mode, parent_group) = (pick(edit rng, [0o755, 0o2775, 0o1777]), pick(edit rng, groups))
-  mode = pick(edit rng, [0, 0, 0, 0o2000, 0o2000, 0o1000, 0o4000])
+  (parent_mode, parent_group) = (pick(edit rng, [0o755, 0o1777]), pick(edit rng, groups))
+  mode = pick(edit rng, [0, 0, 0, 0, 0o2000, 0o1000, 0o4000])
     | pick(edit rng, [0o700, 0o700, 0o700, 0o500])
     | rng.below(0o100)
   (group, user) = (pick(edit rng, groups), pick(edit rng, [0, 0, 0, 1000]))
@@ -78,15 +102,34 @@ test "any empty folder keeps its owner, group and mode, or is refused before any
 }
 
 test "a folder as mkdir makes it is accepted, and keeps its group and mode" with scenarios {
-  (parent_mode, parent_group) = (each(0o755, 0o2775), each(0, dome_group))
+  parent_group = each(0, dome_group)
   (made_under, run_under) = (each(0o002, 0o022, 0o077), each(0o002, 0o022, 0o077))
   with_tool(() => {
-    make_folder("shows", parent_mode, parent_group)
+    make_folder("shows", 0o755, parent_group)
     set_umask(made_under)
     main_host().run_function(() => file_details.make_folder("shows/sky", 0o777))
     before = group_and_mode("shows/sky")
     set_umask(run_under)
     expect run_command("stars.csv {options}").exit_code == 0
     expect group_and_mode("shows/sky") == before
+  })
+}
+
+test "after a kill, a power cut or a failing disk, the folder is whole or empty" with scenarios {
+  with_tool(() => {
+    make_folder("shows", 0o755)
+    make_folder("shows/sky", 0o770)
+    scenarios.check_all_or_nothing("stars.csv {options}")
+  })
+}
+
+test "the folder has its mode at every moment of a run" with scenarios {
+  with_tool(() => {
+    make_folder("shows", 0o755)
+    make_folder("shows/sky", 0o770)
+    scenarios.set_disk_fault(:slow(10ms))
+    process = scenarios.start_command("stars.csv {options}")
+    while process.wait_for_exit(1ms) is none { expect group_and_mode("shows/sky") == "0 770" }
+    expect process.exit_code() == 0
   })
 }

@@ -64,6 +64,14 @@ expect_text err 'already exists'
 test "$(ls -A late)" = tiles.csv
 expect_text late/tiles.csv mine
 
+# Or they make an empty one then, with a mode that the sky's folder couldn't have.
+timeout 60 sh -c 'exec > piped.csv; mkdir -m 1777 sticky; cat stars.csv' &
+expect_exit 2 "$PROGRAM" piped.csv --date 2027-03-01 --limit 5 --separation 60 --out sticky
+wait
+expect_text err 'would have its mode changed'
+test -k sticky
+test -z "$(ls -A sticky)"
+
 # A line that's too long is refused before the rest of it is read, so it can't fill the memory.
 { head -c 67108864 /dev/zero && touch all-read; } |
   expect_exit 2 "$PROGRAM" /dev/stdin --date 2027-03-01 --limit 5 --separation 60 --out long
