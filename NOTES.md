@@ -26,7 +26,7 @@
    label or line end moves farther than the separation.
 10. A point that's fainter than `--min-brightness` is glow, unless a label or a line uses it.
 11. Without `--epoch`, each star moves from the year that its own row gives.
-12. A run never changes an existing `--out` folder's group or mode.
+12. A run never changes an existing `--out` folder's group or mode. README.md gives the limits.
 
 ## Other rules
 - Stars that are linked by close pairs are a chain. Without `--max-shift`, each chain is one point.

@@ -65,12 +65,21 @@ exits with 2 before any work, and says why. That's when the folder:
 
 - belongs to another user, or is a mount point;
 - has a group or a set-group-ID bit that a new folder beside it wouldn't get;
-- has the sticky or set-user-ID bit, or doesn't give its owner every permission.
+- has the sticky or set-user-ID bit, or doesn't give its owner every permission;
+- has an access list of its own, or a mode that's wider than its default list allows.
 
 So to share the sky through the dome's group, give that group and mode 2770 to the folder above, and
 name a new `--out` inside it. The files always follow the umask, which has to let the dome read them.
 
-A change that's made to the empty folder in the seconds while the sky is being saved is lost.
+There are limits:
+
+- Access lists aren't copied: the new folder gets those that its parent passes on. If the old one's
+  only looked inherited, they're lost, and a default list that the parent gained later can narrow the
+  mode. The command can only tell afterward, so it warns, and exits with 0.
+- The check follows Linux's usual rules. On a disk with others, such as one that's mounted with
+  `grpid`, it may refuse a folder needlessly, or only warn afterward.
+- Other extended attributes are lost, and so is a change that's made to the empty folder in the
+  seconds while the sky is being saved.
 
 ## Files
 

@@ -6,10 +6,9 @@ import file_trees
 import io
 import system
 import time
-import unix { Metadata }
 import ./catalog { Epoch }
 import ./dome { Overfull }
-import ./empty_folder { Irreplaceable }
+import ./empty_folder { Irreplaceable, Rights }
 import ./grid { BandCount, Grid }
 import ./merging { Brightness }
 import ./output
@@ -131,6 +130,7 @@ fn run(options: Options) {
   }
 
   if findings.warning is some(warning) { warn(warning) }
+  if replaced is some(rights) { warn_if_changed(options.out, rights) }
 }
 
 fn warn(message: Str) { io.print_error("starfit: warning: {message}") }
@@ -159,8 +159,8 @@ fn read_overlays(options: Options, ids: Set<Text>) -> List<Overlay> {
   found
 }
 
-// Returns the empty folder that the sky will replace, if there is one.
-fn check_output(out: cli.File) -> Metadata? {
+// Returns the rights of the empty folder that the sky will replace, if there is one.
+fn check_output(out: cli.File) -> Rights? {
   existing = file_details.metadata(out.path(), follow: false)
   if existing is some(found) {
     if found.kind is :link { fail BadOutput.link }
@@ -174,8 +174,21 @@ fn check_output(out: cli.File) -> Metadata? {
     fail BadOutput.unnamed
   }
 
-  if existing is some(found) { empty_folder.check(out.path(), found) }
-  existing
+  if existing is none { none } else { empty_folder.check(out.path()) }
+}
+
+// The check can't foresee what every disk, or every access list above the folder, will do.
+fn warn_if_changed(out: cli.File, before: Rights) {
+  after = empty_folder.rights_of(io.Folder.open_to_read(out.path())) catch unread {
+    warn("{unread.unquoted()}. Check that the dome can read it")
+    return
+  }
+
+  if after != before {
+    warn(
+      "the system gave {out.text()} another group, mode or access list. Check that the dome can read it"
+    )
+  }
 }
 
 fn report_overfull(overfull: Overfull, limit: Limit) -> u8 {

@@ -2,9 +2,10 @@
 import csv
 import file_trees { TreeWriter }
 import system
-import unix { Metadata, ProcessControl }
+import unix { ProcessControl }
 import ./chains { Chain }
 import ./dome { Dome }
+import ./empty_folder { Rights }
 import ./numbering { Numbers, leads_to, number_at }
 import ./overlays { Overlay }
 import ./sky { degrees_text }
@@ -14,7 +15,7 @@ const chunk_bytes = 1 << 16
 // The folder appears whole or not at all. It only replaces the empty one that `replaced` describes.
 pub fn save(
   folder: Path,
-  replaced: Metadata?,
+  replaced: Rights?,
   dome: Dome,
   ids: Set<Text>,
   overlays: [Overlay],

@@ -4,8 +4,10 @@
 Each has to come back with its group and mode, or be refused before any work and left as it was. One
 that's just as mkdir made it has to be accepted.
 """
+import errno
 import itertools
 import os
+import struct
 import subprocess
 import tempfile
 
@@ -23,6 +25,15 @@ def set_rights(path, group, mode):
 def rights_of(path):
     found = os.stat(path)
     return found.st_gid, oct(found.st_mode)
+
+
+def set_access_list(path, kind, group, others, dome=None):
+    """Does what setfacl does, for the "access" or the "default" list. The owner may do anything."""
+    entries = [(0x01, 7, -1), (0x04, group, -1), (0x20, others, -1)]
+    if dome is not None:
+        entries += [(0x08, dome, DOME_GROUP), (0x10, group | dome, -1)]
+    packed = b"".join(struct.pack("<HHi", *entry) for entry in sorted(entries))
+    os.setxattr(path, f"system.posix_acl_{kind}", struct.pack("<I", 2) + packed)
 
 
 def new_parent(group, mode):
@@ -80,3 +91,34 @@ for parent, umask in itertools.product(itertools.product(groups, [0o755, 0o2775]
 out = make_folder(new_parent(DOME_GROUP, 0o2770), 0o022)
 set_rights(out, DOME_GROUP, 0o2770)
 assert is_accepted(out, 0o022) and os.stat(f"{out}/tiles/0.csv").st_gid == DOME_GROUP
+
+# An access list that's the folder's own would be lost.
+out = make_folder(new_parent(OWN_GROUP, 0o755), 0o077)
+try:
+    set_access_list(out, "access", 0, 0, dome=5)
+except OSError as error:
+    if error.errno != errno.EOPNOTSUPP:
+        raise
+    print("This disk has no access lists, so they weren't tried.")
+    raise SystemExit
+assert not is_accepted(out, 0o022)
+
+# A parent's default list takes the umask's place, and limits the mode of a new folder.
+for default, umask in itertools.product([(7, 0), (5, 1), (0, 0, 5), (5, 5, 7)], umasks):
+    for mode in [None, 0o700, 0o750, 0o755, 0o770]:
+        parent = new_parent(OWN_GROUP, 0o755)
+        set_access_list(parent, "default", *default)
+        out = make_folder(parent, umask)
+        if mode:
+            os.chmod(out, mode)
+        assert is_accepted(out, umask) or mode, (default, umask)
+
+# Lists that can't be told from the folder alone get a warning: one that its parent was given later,
+# and a pair of its own that looks inherited.
+late, own = (make_folder(new_parent(OWN_GROUP, 0o755), 0o022) for _ in range(2))
+set_access_list(os.path.dirname(late), "default", 5, 0)
+for kind in ["access", "default"]:
+    set_access_list(own, kind, 5, 0, dome=5)
+for out in [late, own]:
+    result = fit("stars.csv", out, 0o022)
+    assert result.returncode == 0 and "Check that the dome can read it" in result.stderr, result
