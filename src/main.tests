@@ -1,6 +1,7 @@
 // These tests run the real main on a simulated machine.
 import server/scenarios {
-  CommandResult, check_all_or_nothing, check_concurrent, read_file, run_command, write_file,
+  CommandResult, check_all_or_nothing, check_concurrent, main_host, read_file, run_command,
+  write_file,
 }
 
 // After ten years, `fast` has crossed into the next tile, and is 18 arcseconds from `bright`.
@@ -292,11 +293,21 @@ test "the summary's worst depth doesn't hide a tile that lost its brightest poin
   })
 }
 
-test "a catalog with no stars makes a dark sky" with scenarios {
+test "a catalog with no stars is refused, and nothing is written" with scenarios {
+  ending = each("", "\n", "\r\n\r\n")
   with_tool(() => {
-    write_file("stars.csv", stars.lines()[0])
-    expect run_command("{fit} --limit 2 -o sky").stdout.starts_with("Stars:      0 read")
-    expect lines_of("sky/tiles.csv")[1..].all(line => line.ends_with(",,0,0"))
+    write_file("stars.csv", stars.lines()[0] + ending)
+    expect run_command("{fit} --limit 2 -o sky") == refusal(2, "stars.csv: there are no stars")
+    expect not main_host().edit_disk(disk => disk.is_folder("sky"))
+  })
+}
+
+test "one star with no light is enough, and labels and lines may have no rows" with scenarios {
+  with_tool(() => {
+    write_file("stars.csv", stars.lines()[0] + "\ndark,10,20,,,0")
+    write_file("empty.csv", "star,from,to\n")
+    expect run_command("{fit} --limit 2 -o sky --labels empty.csv --lines empty.csv").exit_code == 0
+    expect lines_of("sky/tiles/3.csv")[1..] == ["1,10,20,0"]
   })
 }
 
