@@ -91,6 +91,9 @@ fn run(options: Options) {
       and any catalog.read(_, _, _) returned listed { identical(ids, listed.ids) }
   }
 
+  // However the catalog came to be empty, the dome doesn't get a sky that's made of nothing.
+  claim before dome.build(stars, _, _, _, _, _) { not stars.is_empty() }
+
   claim succeeds == (output.save returned _)
 
   // Saving would refuse too, but only after all the work.
