@@ -83,7 +83,8 @@ There are limits:
 
 ## Files
 
-Inputs are UTF-8 CSV with a header, and their columns may be in any order.
+Inputs are UTF-8 CSV with a header, and their columns may be in any order. A catalog needs at least
+one star, but labels and lines may have no rows.
 
 | Input | Columns |
 |-|-|
@@ -156,6 +157,7 @@ The command:
 
 - The sky that it saves is built from all the stars, labels and lines that it read, with the limit,
   cutoff, separation, max shift and number of bands that it read from the options.
+- It never builds a sky from no stars.
 - Once the options are accepted, it exits with 0 just when saving the folder succeeded.
 - It only writes files by asking Stet's library to save one whole folder, and never gives it
   permission to replace a folder with anything in it.

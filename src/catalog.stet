@@ -19,7 +19,7 @@ pub data Catalog { ids: Set<Text>, stars: List<Star> }
 pub fn read(path: Path, date: time.Date, epoch: Epoch?) -> Catalog {
   // Since the total fits, so does every point and every glow.
   claim if succeeds { result.stars.sum(star => star.brightness) <= Int.max_value() }
-  claim if succeeds { result.ids.size == result.stars.size }
+  claim if succeeds { result.ids.size == result.stars.size > 0 }
 
   claim before Listing.position_after(_, years) {
     if epoch is some(year) {
@@ -57,6 +57,9 @@ pub fn read(path: Path, date: time.Date, epoch: Epoch?) -> Catalog {
       else fail sheet.mistake("the total brightness is over {Int.max_value()}")
     stars.push(Star { position: listing.position_after(years), brightness: light })
   }
+
+  // A failed export may leave just the header.
+  if stars.is_empty() { fail sheet.file_mistake("there are no stars") }
 
   Catalog { ids, stars }
 }

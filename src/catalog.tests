@@ -23,8 +23,9 @@ fn outcome(contents: [u8]) -> Text {
 
 test "stars are moved as they're read, and a blank motion is none" {
   expect outcome(header + "a,10,20,0,3600,5\nHIP 7,360,-90,,,0\n") == "a 10 20.01 5; HIP 7 0 -90 0"
-  expect outcome(header) == ""
 }
+
+test "a header alone is refused" { expect outcome(header) == "in.csv: there are no stars" }
 
 test "columns are found by name, in files as other programs write them" {
   text = "\u{feff}brightness,note, id ,dec,ra,pm_dec,pm_ra\r\n\r\n7,\"x,\r\ny\", a ,-1.5e1, 3 ,,"

@@ -21,9 +21,7 @@ pub fn open(path: Path) -> Sheet {
   lines = streams.LineReader.new_fail_fast(max_line_bytes: rows.max_row_bytes)
   var sheet = Sheet { name: "{path}", input: io.reader(path), lines, rows }
   while sheet.rows.names.is_empty() {
-    if sheet.read_line() is none {
-      fail BadInput { message: "{sheet.name}: there's no header row" }
-    }
+    if sheet.read_line() is none { fail sheet.file_mistake("there's no header row") }
   }
 
   sheet
@@ -33,12 +31,12 @@ pub fn Sheet.header(self) -> [Text] { @rows.names }
 
 // Finds a column that the file has to have.
 pub fn Sheet.column(self, name: Str) -> Size {
-  @optional_column(name) else fail BadInput { message: "{@name}: there's no column called {name}" }
+  @optional_column(name) else fail @file_mistake("there's no column called {name}")
 }
 
 pub fn Sheet.optional_column(self, name: Str) -> Size? {
   if @rows.names.count(heading => heading.trim() == name) > 1 {
-    fail BadInput { message: "{@name}: more than one column is called {name}" }
+    fail @file_mistake("more than one column is called {name}")
   }
 
   @rows.names.find_where(heading => heading.trim() == name)
@@ -61,6 +59,11 @@ pub fn Sheet.cell(self, column: Size) -> Str { @rows.row[column].trim() }
 
 pub fn Sheet.mistake(self, message: Str) -> BadInput {
   BadInput { message: "{@name}, line {@rows.line}: {message}" }
+}
+
+// A mistake that's in no one row.
+pub fn Sheet.file_mistake(self, message: Str) -> BadInput {
+  BadInput { message: "{@name}: {message}" }
 }
 
 // Returns none at the end of the file.
