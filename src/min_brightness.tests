@@ -156,7 +156,7 @@ test "a star that a label or a line uses stays a point below the cutoff" with sc
     Points:     3 drawn, 1 turned into glow
     Brightness: 173 = 123 in points + 50 in glow
     Tiles:      6, of which 0 had too many points
-    Depth:      3 at best, 100 at worst
+    Depth:      100 at best, 100 at worst
     Labels:     1 written
     Lines:      1 written, 0 left out since their ends merged
 
@@ -168,7 +168,7 @@ test "a star that a label or a line uses stays a point below the cutoff" with sc
       == CommandResult { stdout: summary }
     expect rows_of("sources.csv") == ["dim,0,1", "A,3,2", "B,4,", "C,4,3"]
     expect rows_of("labels.csv") == ["1,Dim"] and rows_of("lines.csv") == ["2,3"]
-    expect reported(0) == "1 1 3 - 0" and reported(4) == "1 1 - 50 50"
+    expect reported(0) == "1 1 - - 0" and reported(4) == "1 1 - 50 50"
   })
 }
 
@@ -182,6 +182,80 @@ test "pinned points are only blamed for crowding out a point that made the cut" 
     result = run_command("{fit} --labels labels.csv --limit 1 --min-brightness {cutoff}")
     expect result.stdout.lines()[3..5]
       == ["Tiles:      6, of which {overflowed} had too many points", "Depth:      {depth}"]
+  })
+}
+
+test "there's no Depth line if the only point that's drawn is below the cutoff" with scenarios {
+  stars = """
+    id,ra,dec,pm_ra,pm_dec,brightness
+    A,10,-10,0,0,2
+    B,20,-10,0,0,1
+    C,130,10,0,0,20
+    """
+  summary = """
+    Stars:      3 read, 3 after merging
+    Points:     1 drawn, 2 turned into glow
+    Brightness: 23 = 2 in points + 21 in glow
+    Tiles:      6, of which 0 had too many points
+    Labels:     1 written
+
+    """
+  with_stars(stars, () => {
+    expect run_command("{fit} --labels labels.csv --limit 5 --min-brightness 100")
+      == CommandResult { stdout: summary }
+    expect reported(0) == "1 1 - 1 1"
+  })
+}
+
+test "a pinned point below the cutoff sets no depth, alone or beside a brighter one"
+    with scenarios {
+  stars = """
+    id,ra,dec,pm_ra,pm_dec,brightness
+    A,10,20,0,0,100
+    B,20,20,0,0,3
+    C,130,20,0,0,50
+    D,10,-20,0,0,2
+    E,250,20,0,0,49
+    """
+  summary = """
+    Stars:      5 read, 5 after merging
+    Points:     4 drawn, 1 turned into glow
+    Brightness: 204 = 155 in points + 49 in glow
+    Tiles:      6, of which 0 had too many points
+    Depth:      50 at best, 100 at worst
+    Labels:     1 written
+    Lines:      1 written, 0 left out since their ends merged
+
+    """
+  with_stars(stars, () => {
+    write_file("labels.csv", "star,text\nB,Faint one\n")
+    write_file("lines.csv", "from,to,figure\nC,D,Arrow\n")
+    expect run_command("{fit} {overlays} --limit 5 --min-brightness 50")
+      == CommandResult { stdout: summary }
+    expect reported(0) == "1 1 - - 0" and reported(3) == "2 1 100 - 0"
+  })
+}
+
+test "a pinned point below the cutoff can crowd out the only one that makes it" with scenarios {
+  stars = """
+    id,ra,dec,pm_ra,pm_dec,brightness
+    A,10,20,0,0,100
+    B,20,20,0,0,3
+    C,130,20,0,0,4
+    """
+  summary = """
+    Stars:      3 read, 3 after merging
+    Points:     2 drawn, 1 turned into glow
+    Brightness: 107 = 7 in points + 100 in glow
+    Tiles:      6, of which 1 had too many points
+    Depth:      none at best, none at worst, as pinned points crowd out the brightest in 1 tile
+    Labels:     2 written
+
+    """
+  with_stars(stars, () => {
+    write_file("labels.csv", "star,text\nB,Beta\nC,Gamma\n")
+    expect run_command("{fit} --labels labels.csv --limit 1 --min-brightness 50")
+      == CommandResult { stdout: summary }
   })
 }
 
