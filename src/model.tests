@@ -307,10 +307,12 @@ fn check_tiles(tiles: [Tile], bands: Int) -> Map<Int, (Int, Int?)> {
   fates
 }
 
-// Goes down the tile's points, for as long as nothing in the glow is brighter.
-fn Tile.depth(self) -> Int? {
+// Goes down the tile's points, for as long as they make the cut and nothing in the glow is
+// brighter.
+fn Tile.depth(self, show: Show) -> Int? {
   var depth: Int? = none
   for point in @drawn {
+    if show.min_brightness is some(cutoff) and point.brightness < cutoff { break }
     if @faded.any(lost => lost.brightness > point.brightness) { break }
     depth = point.brightness
   }
@@ -346,7 +348,7 @@ fn totals_of(stars: [Star], tiles: [Tile], show: Show) -> List<Text> {
     "Tiles:      {tiles.size}, of which {tiles.count(tile => tile.over_limit.size > 0)} had too many points",
   ]
 
-  depths = tiles.filter_map(tile => tile.depth()).sorted()
+  depths = tiles.filter_map(tile => tile.depth(show)).sorted()
   best = if depths.first() is some(depth) { depth.with_commas() } else { "none" }
   crowded = tiles.count(
     tile => tile.over_limit.any(lost => tile.drawn.all(kept => kept.brightness < lost.brightness))
@@ -355,11 +357,8 @@ fn totals_of(stars: [Star], tiles: [Tile], show: Show) -> List<Text> {
     reason = "pinned points crowd out the brightest in {crowded.with_noun("tile", "tiles")}"
     lines.push("Depth:      {best} at best, none at worst, as {reason}")
   } else if depths.last() is some(worst) {
-    // Whatever the tiles say, the team has to be able to trust this for the whole sky, down to
-    // their own cutoff.
-    expect faded.all(
-      lost => lost.brightness <= worst or lost.brightness < (show.min_brightness else 0)
-    )
+    // Whatever the tiles say, the team has to be able to trust this for the whole sky.
+    expect faded.all(lost => lost.brightness <= worst)
     lines.push("Depth:      {best} at best, {worst.with_commas()} at worst")
   }
 
@@ -417,11 +416,11 @@ fn check_chains(chains: [List<Star>], pinned: [Int], show: Show) -> Text? {
 }
 
 // The words in each row of the report's table.
-fn depth_rows(tiles: [Tile], bands: Int) -> List<Text> {
+fn depth_rows(tiles: [Tile], show: Show) -> List<Text> {
   List.filled_by(tiles.size, index => {
     tile = tiles[index]
-    edges = tile.cell.edges(bands).map(edge => edge.to_fixed(2))
-    figures = [tile.depth(), tile.faded.first()?.brightness, light_of(tile.faded)].map(
+    edges = tile.cell.edges(show.bands).map(edge => edge.to_fixed(2))
+    figures = [tile.depth(show), tile.faded.first()?.brightness, light_of(tile.faded)].map(
       figure => if figure is some(light) { light.with_commas() } else { "-" }
     )
     "{index} {edges[0]} to {edges[1]} {edges[2]} to {edges[3]} {tile.drawn.size} {tile.pinned_count()} {figures.join(" ")}"
@@ -487,7 +486,7 @@ fn check_random_sky(edit rng: random.Rng, take show: Show, has_cutoff: Bool = fa
       printed = result.stdout.lines().map(line => "{line}")
       expect printed.first_items(summary.size) == summary
       check_widest_merge(tiles, show, printed[summary.size..], result.stderr)
-      check_report(result.stdout, depth_rows(tiles, show.bands), left_out)
+      check_report(result.stdout, depth_rows(tiles, show), left_out)
     },
   )
 }

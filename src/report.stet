@@ -7,7 +7,7 @@ import ./merging { Brightness }
 import ./overlays { Overlay }
 import ./sky
 import ./space { Separation }
-import ./tiles
+import ./tiles { Tile }
 
 // Only a long chain of close pairs can carry a star's light this many separations.
 const wide_merge_separations = 10.0
@@ -102,20 +102,34 @@ fn summary(source: Catalog, dome: Dome, overlays: [Overlay]) -> Text {
   text
 }
 
-// A tile that had too many points and has no depth is the worst of all. Other tiles without a depth
-// are left out, and it returns none if that's all of them.
+// Returns none if no tile has a depth, and none lost it by having too many points.
 fn depth_range(dome: Dome) -> Text? {
-  depths = dome.tiles.filter_map(tile => tile.depth())
-  best = if depths.min() is some(deepest) { deepest.with_commas() } else { "none" }
-  crowded =
-    dome.tiles.count(tile => tile.had_too_many(dome.min_brightness) and tile.depth() is none)
-  if crowded > 0 {
-    reason = "pinned points crowd out the brightest in {crowded.with_noun("tile", "tiles")}"
-    return "{best} at best, none at worst, as {reason}"
+  deepest = dome.tiles.filter_map(tile => tile.depth()).min()
+  best = if deepest is some(depth) { depth.with_commas() } else { "none" }
+  if worst_depth(dome) is some(worst) { return "{best} at best, {worst.with_commas()} at worst" }
+
+  crowded = dome.tiles.count(tile => is_crowded_out(tile, dome.min_brightness))
+  if crowded == 0 { return none }
+
+  reason = "pinned points crowd out the brightest in {crowded.with_noun("tile", "tiles")}"
+  "{best} at best, none at worst, as {reason}"
+}
+
+// A tile that's crowded out is the worst of all. Other tiles without a depth are left out.
+fn worst_depth(dome: Dome) -> Brightness? {
+  // The team relies on every point that's brighter being drawn, anywhere in the sky.
+  claim if result is some(worst) {
+    every tile in dome.tiles {
+      every lost in tile.faded { lost.brightness <= worst }
+    }
   }
 
-  worst = try depths.max()
-  "{best} at best, {worst.with_commas()} at worst"
+  if dome.tiles.any(tile => is_crowded_out(tile, dome.min_brightness)) { return none }
+  dome.tiles.filter_map(tile => tile.depth()).max()
+}
+
+fn is_crowded_out(tile: Tile, min_brightness: Brightness) -> Bool {
+  tile.had_too_many(min_brightness) and tile.depth() is none
 }
 
 fn depth_table(dome: Dome) -> Text {
