@@ -1,14 +1,7 @@
 # Notes
 
 ## Open questions
-- **Should `--min-brightness` turn a star that a label or a line uses into glow?** The ticket makes
-  no exception for them, but the spec says that they always remain points (rule 2). So such a point
-  is drawn however faint it is, and takes up a place in its tile. The other choice is to drop its
-  labels and lines.
-- **What's the depth of a tile where the cutoff leaves only such points?** It's found as in any tile,
-  so it can be below the cutoff, and there's none if the glow has a point that outshines them all.
-  The summary then leaves the tile out, as it would without those points, since they crowded nothing
-  out. The other choice is to give the worst depth as none.
+None.
 
 ## Rules that must always hold
 1. No light is lost or counted twice: each star's brightness goes to one point or to one glow.
@@ -27,6 +20,7 @@
 10. A point that's fainter than `--min-brightness` is glow, unless a label or a line uses it.
 11. Without `--epoch`, each star moves from the year that its own row gives.
 12. A run never changes an existing `--out` folder's group or mode. README.md gives the limits.
+13. If the summary's worst depth is a number, no point in any glow is brighter than it.
 
 ## Other rules
 - Stars that are linked by close pairs are a chain. Without `--max-shift`, each chain is one point.
@@ -54,9 +48,10 @@
 - Tiles are numbered from 0, eastward in each band, from the south pole up. A tile includes its
   `from` edges and not its `to` edges, except for the north pole. Empty tiles are written too.
 - Star numbers count from 1 through the tiles in order. They change when the inputs or options do.
-- A tile has no depth if it draws nothing, or if its glow has a point that's brighter than all that
-  it draws. The report shows a dash. If the tile had too many points, the summary counts it, and
-  gives the worst depth as none. It leaves out the others, and has no Depth line if that's all tiles.
+- A tile has no depth if it draws nothing that makes the cut, or if its glow has a point that's
+  brighter than all that it draws. The report shows a dash. If the tile had too many points, the
+  summary counts it, and gives the worst depth as none. It leaves out the others, and has no Depth
+  line if that's all tiles.
 - The warning about a wide merge comes when light is carried more than ten times the separation.
   It suggests `--max-shift`, and never comes with that option.
 - With `--max-shift`, the summary counts the chains that were split, and chains.csv lists them, even

@@ -52,10 +52,11 @@ that were split. If nearly all the stars are in such chains, a run takes about t
 A large catalog fills every tile, so the Milky Way gets no more points than the empty sky. With
 `--min-brightness N`, each point that's fainter than N, after merging and splitting, becomes glow, and
 the limit applies to those that are left. A point that a label or a line uses is still drawn, however
-faint, so a depth can be below N.
+faint, and takes a place in its tile. But it never sets a depth, so no depth is below N.
 
 A tile only "had too many points" if the limit turned a point of N or more into glow. If none did,
-every point of N or more is drawn. The summary's depths leave out the tiles that the cutoff empties.
+every point of N or more is drawn. The summary's depths leave out the tiles that have no such
+point.
 
 ## An empty folder
 
@@ -139,8 +140,10 @@ Light and tiles:
 - A tile's points are brightest first. Of two equally bright stars or points, the southern one comes
   first, and then the one with the lower right ascension. That also settles which star a point
   stands on, and which points become glow.
-- A tile's depth is the brightness of its faintest drawn point that nothing in its glow outshines.
-  It only has no depth if there's no such point.
+- A tile's depth is the brightness of its faintest drawn point that's at least as bright as the
+  cutoff, and that nothing in its glow outshines. It only has no depth if there's no such point.
+- If the worst depth that's worked out for the summary is a number, no point in any glow is brighter.
+  Printing it is only tested.
 
 Numbers, labels and lines:
 

@@ -104,7 +104,7 @@ fn summary(source: Catalog, dome: Dome, overlays: [Overlay]) -> Text {
 
 // Returns none if no tile has a depth, and none lost it by having too many points.
 fn depth_range(dome: Dome) -> Text? {
-  deepest = dome.tiles.filter_map(tile => tile.depth()).min()
+  deepest = dome.tiles.filter_map(tile => tile.depth(dome.min_brightness)).min()
   best = if deepest is some(depth) { depth.with_commas() } else { "none" }
   if worst_depth(dome) is some(worst) { return "{best} at best, {worst.with_commas()} at worst" }
 
@@ -125,11 +125,11 @@ fn worst_depth(dome: Dome) -> Brightness? {
   }
 
   if dome.tiles.any(tile => is_crowded_out(tile, dome.min_brightness)) { return none }
-  dome.tiles.filter_map(tile => tile.depth()).max()
+  dome.tiles.filter_map(tile => tile.depth(dome.min_brightness)).max()
 }
 
 fn is_crowded_out(tile: Tile, min_brightness: Brightness) -> Bool {
-  tile.had_too_many(min_brightness) and tile.depth() is none
+  tile.had_too_many(min_brightness) and tile.depth(min_brightness) is none
 }
 
 fn depth_table(dome: Dome) -> Text {
@@ -145,7 +145,7 @@ fn depth_table(dome: Dome) -> Text {
       span(bounds.dec_from, bounds.dec_to),
       tile.points.size.with_commas(),
       tiles.pinned_count(tile.points).with_commas(),
-      brightness_or_dash(tile.depth()),
+      brightness_or_dash(tile.depth(dome.min_brightness)),
       brightness_or_dash(tile.brightest_faded()),
       tile.glow().with_commas(),
     ])

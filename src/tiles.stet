@@ -29,24 +29,26 @@ pub fn Tile.had_too_many(self, min_brightness: Brightness) -> Bool {
   @faded.any(lost => lost.brightness >= min_brightness)
 }
 
-// How faint the tile goes: its faintest point that nothing in the glow outshines. A pinned point
-// that's fainter still doesn't count, since it would make the tile seem deeper than it is.
-pub fn Tile.depth(self) -> Brightness? {
+// How faint the tile goes: its faintest point that makes the cut, and that nothing in the glow
+// outshines. A pinned point that's fainter still doesn't count, since it would make the tile seem
+// deeper than it is.
+pub fn Tile.depth(self, min_brightness: Brightness) -> Brightness? {
   claim if result is some(depth) {
-    @points.any(point => point.brightness == depth) and @faded.all(lost => lost.brightness <= depth)
+    depth >= min_brightness
+      and @points.any(point => point.brightness == depth)
+      and @faded.all(lost => lost.brightness <= depth)
   }
 
-  // A point is only below the depth, or in a tile with none, if the glow has a brighter one.
+  // A point is only below the depth, or in a tile with none, if it misses the cut or the glow has a
+  // brighter one.
   claim every point in @points {
     (result is some(depth) and depth <= point.brightness)
+      or point.brightness < min_brightness
       or @faded.any(lost => lost.brightness > point.brightness)
   }
 
-  cutoff = @brightest_faded()
-  @points
-    .map(point => point.brightness)
-    .filter(light => not (cutoff is some(brightest) and light < brightest))
-    .min()
+  least = max(min_brightness, @brightest_faded() else 0)
+  @points.map(point => point.brightness).filter(light => light >= least).min()
 }
 
 pub fn pinned_count(points: [Point]) -> Size { points.count(point => point.is_pinned) }
