@@ -427,7 +427,21 @@ fn depth_rows(tiles: [Tile], show: Show) -> List<Text> {
   })
 }
 
-fn check_report(summary: Str, table_rows: [Text], left_out: [(Int, Int)]) {
+// Returns how many labels the dome would print on the same point as another star's, and the
+// report's line for each such point. `numbers` has each star's new number, as it's written.
+fn sharing_of(labels: [Int], numbers: [Text]) -> (Int, List<Text>) {
+  sharing = labels.filter(id => labels.any(other => other != id and numbers[other] == numbers[id]))
+  var lines = List<Text>()
+  for number in 1..=numbers.size {
+    var ids = List<Text>()
+    for id in sharing.filter(id => numbers[id] == "{number}") { ids.push_unique("s{id}") }
+    if not ids.is_empty() { lines.push("star {number}: {ids.join(", ")}") }
+  }
+
+  (sharing.size, lines)
+}
+
+fn check_report(summary: Str, table_rows: [Text], left_out: [(Int, Int)], shared_points: [Text]) {
   text = read_file("sky/report.txt") else panic("the report wasn't written")
   expect text.starts_with(summary)
 
@@ -438,13 +452,21 @@ fn check_report(summary: Str, table_rows: [Text], left_out: [(Int, Int)]) {
     expected.append(["", "Lines left out since their ends merged"])
   }
 
-  expect rows[heading + 1..] == expected + left_out.map(((from, to)) => "s{from} to s{to}")
+  expected.append(left_out.map(((from, to)) => "s{from} to s{to}"))
+  if not shared_points.is_empty() { expected.append(["", "Labels that share a point"]) }
+
+  expect rows[heading + 1..] == expected + shared_points
 }
 
 // A cutoff is chosen here, since it depends on the points.
-fn check_random_sky(edit rng: random.Rng, take show: Show, has_cutoff: Bool = false) {
+fn check_random_sky(
+  edit rng: random.Rng,
+  take show: Show,
+  has_cutoff: Bool = false,
+  max_labels: Int = 3,
+) {
   stars = random_stars(edit rng, show)
-  labels = List.filled_by(rng.below(4), _ => rng.below(stars.size))
+  labels = List.filled_by(rng.between(0, max_labels), _ => rng.below(stars.size))
   lines = List.filled_by(rng.below(5), _ => (rng.below(stars.size), rng.below(stars.size)))
 
   catalog = random_catalog(edit rng, stars, show)
@@ -478,15 +500,17 @@ fn check_random_sky(edit rng: random.Rng, take show: Show, has_cutoff: Bool = fa
       left_out = lines.filter(line => not kept.has(line))
       expect rows_of("lines.csv") == kept.map(((from, to)) => "{numbers[from]},{numbers[to]}")
 
+      (sharing, shared_points) = sharing_of(labels, numbers)
       var summary = totals_of(stars, tiles, show) + [
-        "Labels:     {labels.size} written",
+        "Labels:     {labels.size} written"
+          + (if sharing > 0 { ", {sharing} sharing a point" } else { "" }),
         "Lines:      {kept.size} written, {left_out.size} left out since their ends merged",
       ]
       if check_chains(chains, pinned, show) is some(line) { summary.insert(1, line) }
       printed = result.stdout.lines().map(line => "{line}")
       expect printed.first_items(summary.size) == summary
       check_widest_merge(tiles, show, printed[summary.size..], result.stderr)
-      check_report(result.stdout, depth_rows(tiles, show), left_out)
+      check_report(result.stdout, depth_rows(tiles, show), left_out, shared_points)
     },
   )
 }
@@ -516,4 +540,12 @@ test "without --epoch, the command does what the model does" (seed: u64) with sc
   var show = random_show(edit rng)
   show.epoch = none
   check_random_sky(edit rng, show)
+}
+
+test "with many labels, the command does what the model does" (seed: u64) with scenarios {
+  var rng = random.new(seed)
+  var show = random_show(edit rng)
+  show.limit += 40
+  if rng.chance(0.5) { show.max_shift = random_max_shift(edit rng, show.separation) }
+  check_random_sky(edit rng, show, has_cutoff: rng.chance(0.5), max_labels: 40)
 }
