@@ -58,6 +58,13 @@ A tile only "had too many points" if the limit turned a point of N or more into 
 every point of N or more is drawn. The summary's depths leave out the tiles that have no such
 point.
 
+## Labels that share a point
+
+When labeled stars merge, their labels lead to one point, where the dome may print them over each
+other. They're all still written, but the summary counts the label rows on such points, as in
+`Labels:     2 written, 2 sharing a point`. The report ends with a line for each point, such as
+`star 1: B, A`. Several labels of one star don't make a point shared, and nor do lines.
+
 ## An empty folder
 
 The dome never gets half a sky, because the finished folder takes the place of an empty `--out` in one
@@ -100,7 +107,7 @@ one star, but labels and lines may have no rows.
 | labels.csv, lines.csv | The inputs, with star numbers in place of ids. |
 | sources.csv | Each source star's tile and star number. It has no number if it's in that tile's glow. |
 | chains.csv | Only with `--max-shift`. Each chain that was split, most stars first: its brightest star's `id`, its number of `stars`, the `points` that they became, and the `arcseconds` from that star to its farthest. |
-| report.txt | The summary, how faint each tile goes, and any lines that were left out. |
+| report.txt | The summary, how faint each tile goes, any lines that were left out, and any labels that share a point. |
 
 [NOTES.md](NOTES.md) has the finer rules.
 
@@ -178,7 +185,7 @@ The command:
 - The list of split chains, with its counts, distances and order.
 - Writing the files, with every row in the right one.
 - The summary, the report, the warning and the error messages, including their counts, depths and
-  lists of tiles. Which of the exit codes 1, 2 and 3 a failure gets.
+  lists of tiles and of labels that share a point. Which of the exit codes 1, 2 and 3 a failure gets.
 - That an empty folder keeps its group and mode, or is refused before any work.
 - That the folder is whole or absent after a crash, a failing disk or two runs at once, and that no
   file is overwritten, even one that appears during the run.

@@ -116,6 +116,16 @@ pub fn Row.is_collapsed(self, merged: Merged) -> Bool {
   @references is [from, to] and merged.point_of[from.star] == merged.point_of[to.star]
 }
 
+// Finds the points that labels of two or more different stars lead to. For each, it returns the
+// star of every label there, in the labels' order.
+pub fn Overlay.shared_points(self, merged: Merged) -> List<List<Size>> {
+  if @kind is not :labels { return [] }
+
+  var by_point = @stars().group_by(star => merged.point_of[star])
+  by_point.retain((_, stars) => stars.any(star => star != stars[0]))
+  by_point.values()
+}
+
 // Returns the rows that the dome gets, with a new star number in place of each id.
 pub fn Overlay.rewritten(self, dome: Dome, numbers: Numbers) -> List<List<Text>> {
   proved require numbers.are_for(dome) and @is_drawn_in(dome)

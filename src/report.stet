@@ -4,6 +4,7 @@ import unicode
 import ./catalog { Catalog }
 import ./dome { Dome }
 import ./merging { Brightness }
+import ./numbering { Numbers }
 import ./overlays { Overlay }
 import ./sky
 import ./space { Separation }
@@ -23,7 +24,8 @@ pub fn Report.new(
   overlays: [Overlay],
   separation: Separation,
 ) -> Report {
-  var text = summary(source, dome, overlays), warning: Text? = none
+  shared_points = overlays.flat_map(overlay => overlay.shared_points(dome.merged))
+  var text = summary(source, dome, overlays, shared_points), warning: Text? = none
   if widest_merge(source, dome) is some(shift) {
     leader = dome.merged.point_for(shift.star).brightest_star
     (from, to) = (shown_id(source, shift.star), shown_id(source, leader))
@@ -40,7 +42,9 @@ pub fn Report.new(
   Report {
     summary: text,
     warning,
-    details: depth_table(dome) + collapsed_lines(source, dome, overlays),
+    details: depth_table(dome)
+      + collapsed_lines(source, dome, overlays)
+      + shared_point_list(source, dome, shared_points),
   }
 }
 
@@ -66,7 +70,7 @@ fn widest_merge(source: Catalog, dome: Dome) -> Shift? {
 
 pub fn Report.full_text(self) -> Text { "{@summary}\n{@details}" }
 
-fn summary(source: Catalog, dome: Dome, overlays: [Overlay]) -> Text {
+fn summary(source: Catalog, dome: Dome, overlays: [Overlay], shared_points: [List<Size>]) -> Text {
   drawn = dome.tiles.sum(tile => tile.points.size)
   faded = dome.tiles.sum(tile => tile.faded.size)
   total_light = source.stars.sum(star => star.brightness)
@@ -89,10 +93,13 @@ fn summary(source: Catalog, dome: Dome, overlays: [Overlay]) -> Text {
 
   if depth_range(dome) is some(range) { text.add("Depth:      {range}\n") }
 
+  sharing = shared_points.sum(stars => stars.size)
   for overlay in overlays {
     left_out = overlay.rows.count(row => row.is_collapsed(dome.merged))
     written = (overlay.rows.size - left_out).with_commas()
     text.add(match overlay.kind {
+      :labels if sharing > 0 =>
+        "Labels:     {written} written, {sharing.with_commas()} sharing a point\n"
       :labels => "Labels:     {written} written\n"
       :lines =>
         "Lines:      {written} written, {left_out.with_commas()} left out since their ends merged\n"
@@ -177,4 +184,18 @@ fn collapsed_lines(source: Catalog, dome: Dome, overlays: [Overlay]) -> Text {
   }
 
   if text.is_empty() { "" } else { "\nLines left out since their ends merged\n{text}" }
+}
+
+fn shared_point_list(source: Catalog, dome: Dome, shared_points: [List<Size>]) -> Text {
+  if shared_points.is_empty() { return "" }
+
+  numbers = Numbers(dome)
+  var lines = shared_points.map(stars => {
+    number = numbers.of_drawn(dome.merged.point_for(stars[0]))
+    ids = Set.of(stars).map(star => shown_id(source, star))
+    (number, "star {number}: {ids.join(", ")}\n")
+  })
+
+  lines.sort_by_int(line => line.0)
+  "\nLabels that share a point\n" + lines.map(line => line.1).join("")
 }
