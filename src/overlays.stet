@@ -121,7 +121,14 @@ pub fn Row.is_collapsed(self, merged: Merged) -> Bool {
 pub fn Overlay.shared_points(self, merged: Merged) -> List<List<Size>> {
   if @kind is not :labels { return [] }
 
-  var by_point = @stars().group_by(star => merged.point_of[star])
+  // Of two stars in a point, one isn't its brightest. That saves grouping most of the labels.
+  labeled = @stars()
+  companions = labeled.filter(star => merged.point_for(star).brightest_star != star)
+  candidates = Set.of(companions.map(star => merged.point_of[star]))
+
+  var by_point = labeled
+    .filter(star => candidates.has(merged.point_of[star]))
+    .group_by(star => merged.point_of[star])
   by_point.retain((_, stars) => stars.any(star => star != stars[0]))
   by_point.values()
 }
