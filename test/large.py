@@ -46,7 +46,8 @@ def write_inputs():
         ]:
             groups.append([add_star(out, *place()) for _ in range(CROWD)])
 
-    labeled = rng.sample(range(SCATTERED), 3000)
+    labeled = rng.sample(range(SCATTERED), 3000) + [star for group in groups for star in group]
+    rng.shuffle(labeled)
     with open("labels.csv", "w") as out:
         out.write("star,text\n" + "".join(f"{star},{star}\n" for star in labeled))
 
@@ -81,6 +82,18 @@ def read_tiles(cutoff):
     return shown
 
 
+def check_shared_points(labeled, numbers):
+    stars_at = {}
+    for star, number in zip(labeled, numbers):
+        stars_at.setdefault(int(number), []).append(str(star))
+
+    shared = [(number, stars) for number, stars in sorted(stars_at.items()) if len(stars) > 1]
+    with open("sky/report.txt") as file:
+        summary, listed = file.read().split("\nLabels that share a point\n")
+    assert f", {sum(len(stars) for _, stars in shared):,} sharing a point\n" in summary
+    assert listed == "".join(f"star {number}: {', '.join(stars)}\n" for number, stars in shared)
+
+
 def check_run(groups, labeled, lines, cutoff):
     options = f"--date 2027-03-01 --limit {LIMIT} --separation 30 --out sky"
     options += " --labels labels.csv --lines lines.csv"
@@ -100,6 +113,7 @@ def check_run(groups, labeled, lines, cutoff):
     assert all(fates[star][1] for star in labeled), "a labeled star became glow"
     numbers = [label["star"] for label in rows_of("labels.csv")]
     assert numbers == [fates[star][1] for star in labeled]
+    check_shared_points(labeled, numbers)
 
     ends = [(fates[start][1], fates[end][1]) for start, end in lines]
     assert all(start and end for start, end in ends), "the end of a line became glow"
