@@ -55,8 +55,8 @@ the limit applies to those that are left. A point that a label or a line uses is
 faint, and takes a place in its tile. But it never sets a depth, so no depth is below N.
 
 A tile only "had too many points" if the limit turned a point of N or more into glow. If none did,
-every point of N or more is drawn. The summary's depths leave out the tiles that have no such
-point.
+every point of N or more is drawn. The summary's depths leave out the tiles with no point of N or
+more.
 
 ## Labels that share a point
 
@@ -67,17 +67,17 @@ other. They're all still written, but the summary counts the label rows on such 
 
 ## An empty folder
 
-The dome never gets half a sky, because the finished folder takes the place of an empty `--out` in one
-step. It comes back with the same group and mode, whatever the umask. Where it couldn't, the command
-exits with 2 before any work, and says why. That's when the folder:
+The dome never gets half a sky, because the finished folder takes the place of an empty `--out` in
+one step. It comes back with the same group and mode, whatever the umask. Where it couldn't, the
+command exits with 2 before any work, and says why. That's when the folder:
 
-- belongs to another user, or is a mount point;
+- belongs to another user, or has another disk mounted on it;
 - has a group or a set-group-ID bit that a new folder beside it wouldn't get;
 - has the sticky or set-user-ID bit, or doesn't give its owner every permission;
 - has an access list of its own, or a mode that's wider than its default list allows.
 
 So to share the sky through the dome's group, give that group and mode 2770 to the folder above, and
-name a new `--out` inside it. The files always follow the umask, which has to let the dome read them.
+name a new `--out` inside it. The umask still has to let the dome read the files.
 
 There are limits:
 
@@ -86,6 +86,8 @@ There are limits:
   mode. The command can only tell afterward, so it warns, and exits with 0.
 - The check follows Linux's usual rules. On a disk with others, such as one that's mounted with
   `grpid`, it may refuse a folder needlessly, or only warn afterward.
+- If the folder can't be replaced at all, as when its parent is read-only, that's only found when
+  saving. The command exits with 3, and leaves it as it was.
 - Other extended attributes are lost, and so is a change that's made to the empty folder in the
   seconds while the sky is being saved.
 
@@ -149,8 +151,8 @@ Light and tiles:
   stands on, and which points become glow.
 - A tile's depth is the brightness of its faintest drawn point that's at least as bright as the
   cutoff, and that nothing in its glow outshines. It only has no depth if there's no such point.
-- If the worst depth that's worked out for the summary is a number, no point in any glow is brighter.
-  Printing it is only tested.
+- If the worst depth that's worked out for the summary is a number, no point in any glow is
+  brighter. Printing it is only tested.
 
 Numbers, labels and lines:
 
@@ -185,7 +187,8 @@ The command:
 - The list of split chains, with its counts, distances and order.
 - Writing the files, with every row in the right one.
 - The summary, the report, the warning and the error messages, including their counts, depths and
-  lists of tiles and of labels that share a point. Which of the exit codes 1, 2 and 3 a failure gets.
+  lists of tiles and of labels that share a point. Which of the exit codes 1, 2 and 3 a failure
+  gets.
 - That an empty folder keeps its group and mode, or is refused before any work.
 - That the folder is whole or absent after a crash, a failing disk or two runs at once, and that no
   file is overwritten, even one that appears during the run.

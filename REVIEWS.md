@@ -1,5 +1,8 @@
 # Reviews
 
+The owner has decided questions 1 to 10 below. Numbers 2, 3, 5 and 10, and the catalog with only a
+header in 9, led to changes that README.md describes. The rest stay as they are.
+
 ## 2027-01-09, at 8d8fdef
 
 **No bug was found.**
