@@ -376,3 +376,116 @@ test "a folder that can't be saved is reported" with scenarios {
       == refusal(3, "couldn't save missing/sky: no such file or folder")
   })
 }
+
+// These are worked examples of whole runs, with the options that a team would start from.
+const show = "stars.csv --date 2027-03-01 --separation 60 --limit 5 --bands 2"
+const header = "id,ra,dec,pm_ra,pm_dec,brightness\n"
+const two_stars = header + "A,10,20,0,0,100\nC,130,20,0,0,70\n"
+
+test "a catalog as a spreadsheet exports it is fitted" with scenarios {
+  rows: List<Text> = [
+    "\u{feff}brightness,note, id ,dec,ra,pm_dec,pm_ra",
+    "3837000,,Sirius,-16.7161,101.2872,,",
+    "420,\"white, dwarf\",\"Sirius, B\",-16.7131,101.2872,,",
+    "973000,, Vega ,38.7837,279.2347,,",
+    "18000,,Zeta,37.6051,281.1931,,",
+  ]
+  summary = """
+    Stars:      4 read, 3 after merging
+    Points:     2 drawn, 1 turned into glow
+    Brightness: 4,828,420 = 4,810,420 in points + 18,000 in glow
+    Tiles:      412, of which 1 had too many points
+    Depth:      973,000 at best, 3,837,420 at worst
+    Merges:     the widest is 10.8 arcseconds, from Sirius, B to Sirius
+
+    """
+  with_tool(() => {
+    write_file("stars.csv", rows.join("\r\n") + "\r\n")
+    expect run_command("stars.csv --date 2027-03-01 --separation 60 --limit 1 --out sky")
+      == CommandResult { stdout: summary }
+  })
+}
+
+test "what merging did to labels and lines is reported, and a second run changes nothing"
+    with scenarios {
+  summary = """
+    Stars:      3 read, 2 after merging
+    Points:     2 drawn, 0 turned into glow
+    Brightness: 200 = 200 in points + 0 in glow
+    Tiles:      6, of which 0 had too many points
+    Depth:      70 at best, 130 at worst
+    Labels:     2 written, 2 sharing a point
+    Lines:      1 written, 2 left out since their ends merged
+    Merges:     the widest is 36.0 arcseconds, from B to A
+
+    """
+  with_tool(() => {
+    write_file("stars.csv", header + "A,10,20,0,0,100\nB,10,20.01,0,0,30\nC,130,20,0,0,70\n")
+    write_file("labels.csv", "star,text\nB,Companion\nA,Alpha\n")
+    write_file("lines.csv", "from,to,figure\nA,B,Kite\nB,C,Kite\nC,C,Kite\n")
+    expect run_command("{show} --labels labels.csv --lines lines.csv --out sky")
+      == CommandResult { stdout: summary }
+    expect lines_of("sky/lines.csv") == ["from,to,figure", "1,2,Kite"]
+    expect lines_of("sky/report.txt").last_items(6) == [
+      "Lines left out since their ends merged",
+      "A to B",
+      "C to C",
+      "",
+      "Labels that share a point",
+      "star 1: B, A",
+    ]
+
+    saved = main_host().edit_disk(disk => copy disk.files)
+    expect run_command("{show} --out sky") == refusal(2, "sky already exists. Choose a new folder")
+    expect main_host().edit_disk(disk => copy disk.files) == saved
+  })
+}
+
+test "a star with a blank motion stays put while its companion moves on" with scenarios {
+  catalog = header + """
+    runner,10,20.1,0,3600,100
+    companion,10,20.101,,,30
+    still,10,20.01,0,0,7
+    """
+  summary = """
+    Stars:      3 read, 2 after merging
+    Points:     2 drawn, 0 turned into glow
+    Brightness: 137 = 137 in points + 0 in glow
+    Tiles:      6, of which 0 had too many points
+    Depth:      30 at best, 30 at worst
+    Merges:     the widest is 36.0 arcseconds, from still to runner
+
+    """
+  with_tool(() => {
+    write_file("stars.csv", catalog)
+    expect run_command(show.replace("2027-03-01", "1900-01-01") + " --out sky")
+      == CommandResult { stdout: summary }
+  })
+}
+
+test "a run that fails says why, and writes nothing" with scenarios {
+  (last_row, options, exit_code, message) = each(
+    (
+      "",
+      "--labels labels.csv --out sky",
+      2,
+      "labels.csv, line 3: the catalog has no star with the id \"Vega\"",
+    ),
+    (" A ,250,20,0,0,5\n", "--out sky", 2, "stars.csv, line 4: an earlier star has the id \"A\""),
+    (
+      "",
+      "--out sky/.",
+      2,
+      "sky/. doesn't end in a folder's name. Choose a new folder, such as sky",
+    ),
+    ("", "--out missing/sky", 3, "couldn't save missing/sky: no such file or folder"),
+  )
+  with_tool(() => {
+    write_file("stars.csv", two_stars + last_row)
+    write_file("labels.csv", "star,text\nA,Alpha\nVega,Missing\n")
+    inputs = main_host().edit_disk(disk => copy disk.files)
+    expect run_command("{show} {options}") == refusal(u8(exit_code), message)
+    expect main_host().edit_disk(disk => copy disk.files) == inputs
+    expect not main_host().edit_disk(disk => disk.is_folder("sky") or disk.is_folder("missing"))
+  })
+}
