@@ -1,16 +1,15 @@
 // The command: it reads the inputs, builds the dome's sky, and saves it.
 import cli
 import error
-import file_details
 import file_trees
 import io
 import system
 import time
 import ./catalog { Epoch }
 import ./dome { Overfull }
-import ./empty_folder { Irreplaceable, Rights }
 import ./grid { BandCount, Grid }
 import ./merging { Brightness }
+import ./out_folder { Refusal }
 import ./output
 import ./overlays { Overlay }
 import ./report { Report }
@@ -60,13 +59,6 @@ Options is cli.Cli {
   epoch as "--epoch YEAR"
 }
 
-// Why the sky can't be saved under the name that was given.
-table BadOutput | message: Str {
-  taken         | "already exists. Choose a new folder"
-  link          | "is a link. Name the folder that it leads to"
-  unnamed       | "doesn't end in a folder's name. Choose a new folder, such as sky"
-}
-
 fn run(options: Options) {
   // The sky is built from all the catalog's stars, as the options say, and only what's used is
   // pinned.
@@ -85,7 +77,7 @@ fn run(options: Options) {
       }
   }
 
-  claim before output.save(_, _, saved, ids, written, _) {
+  claim before output.save(_, saved, ids, written, _) {
     any dome.build(_, _, _, _, _, _) returned whole { identical(saved, whole) }
       and any read_overlays(_, _) returned used { written == used }
       and any catalog.read(_, _, _) returned listed { identical(ids, listed.ids) }
@@ -97,7 +89,7 @@ fn run(options: Options) {
   claim succeeds == (output.save returned _)
 
   // Saving would refuse too, but only after all the work.
-  _ = check_output(options.out)
+  _ = out_folder.approve(options.out)
 
   var source = catalog.read(options.catalog.path(), options.date, options.epoch)
   drawn_over = read_overlays(options, source.ids)
@@ -116,24 +108,15 @@ fn run(options: Options) {
   findings = Report(source, built, drawn_over, options.separation)
 
   // The folder may have been made or changed during the work.
-  replaced = check_output(options.out)
-  output.save(
-    options.out.path(),
-    replaced,
-    built,
-    source.ids,
-    drawn_over,
-    findings.full_text(),
-  ) catch error.Error { code: "exists", .. } {
-    fail BadOutput.taken
-  }
+  folder = out_folder.approve(options.out)
+  output.save(folder, built, source.ids, drawn_over, findings.full_text())
 
   io.write_stdout(findings.summary) catch unprinted {
     warn("the summary is only in report.txt, since it couldn't be printed: {unprinted.unquoted()}")
   }
 
   if findings.warning is some(warning) { warn(warning) }
-  if replaced is some(rights) { warn_if_changed(options.out, rights) }
+  if folder.warning_if_changed() is some(warning) { warn(warning) }
 }
 
 fn warn(message: Str) { io.print_error("starfit: warning: {message}") }
@@ -160,38 +143,6 @@ fn read_overlays(options: Options, ids: Set<Text>) -> List<Overlay> {
   if options.labels is some(file) { found.push(overlays.read(:labels, file.path(), ids)) }
   if options.lines is some(file) { found.push(overlays.read(:lines, file.path(), ids)) }
   found
-}
-
-// Returns the rights of the empty folder that the sky will replace, if there is one.
-fn check_output(out: cli.File) -> Rights? {
-  existing = file_details.metadata(out.path(), follow: false)
-  if existing is some(found) {
-    if found.kind is :link { fail BadOutput.link }
-    if found.kind is not :folder or not io.list_names(out.path()).is_empty() {
-      fail BadOutput.taken
-    }
-  }
-
-  // The finished folder is renamed into place, which takes a name.
-  if out.text().split('/').filter(name => not name.is_empty()).last() is some("." | "..") {
-    fail BadOutput.unnamed
-  }
-
-  if existing is none { none } else { empty_folder.check(out.path()) }
-}
-
-// The check can't foresee what every disk, or every access list above the folder, will do.
-fn warn_if_changed(out: cli.File, before: Rights) {
-  after = empty_folder.rights_of(io.Folder.open_to_read(out.path())) catch unread {
-    warn("{unread.unquoted()}. Check that the dome can read it")
-    return
-  }
-
-  if after != before {
-    warn(
-      "the system gave {out.text()} another group, mode or access list. Check that the dome can read it"
-    )
-  }
 }
 
 fn report_overfull(overfull: Overfull, limit: Limit) -> u8 {
@@ -225,11 +176,7 @@ fn main() -> u8 {
       Overfull(overfull) => report_overfull(overfull, options.limit)
       BadInput(mistake) => report_error(2, mistake.message)
       io.Error(unreadable) => report_error(2, unreadable.unquoted())
-      BadOutput(reason) => report_error(2, "{options.out.text()} {reason.message}")
-      Irreplaceable(folder) => report_error(
-        2,
-        "{options.out.text()} {folder.reason}, so the sky can't replace it. Choose a new folder, which may be inside this one",
-      )
+      Refusal(refusal) => report_error(2, "{options.out.text()} {refusal.message()}")
       error.Error(unsaved) => report_error(3, "couldn't save {options.out.text()}: {unsaved}")
     }
   }

@@ -1,44 +1,23 @@
-// Writes the folder that the dome loads.
+// Writes the files that the dome loads.
 import csv
 import file_trees { TreeWriter }
-import system
-import unix { ProcessControl }
 import ./chains { Chain }
 import ./dome { Dome }
-import ./empty_folder { Rights }
 import ./numbering { Numbers, leads_to, number_at }
+import ./out_folder { OutFolder }
 import ./overlays { Overlay }
 import ./sky { degrees_text }
 
 const chunk_bytes = 1 << 16
 
-// The folder appears whole or not at all. It only replaces the empty one that `replaced` describes.
-pub fn save(
-  folder: Path,
-  replaced: Rights?,
-  dome: Dome,
-  ids: Set<Text>,
-  overlays: [Overlay],
-  report: Str,
-) {
+pub fn save(folder: OutFolder, dome: Dome, ids: Set<Text>, overlays: [Overlay], report: Str) {
   proved require every overlay in overlays { overlay.is_drawn_in(dome) }
 
   // No failure is hidden, and none is made up once the folder is there.
   claim succeeds == (file_trees.save_tree_with returned _)
 
   numbers = Numbers(dome)
-  options = system.TreeOptions {
-    max_total_bytes: Size.largest(),
-    mode: 0o666,
-    allow_empty_target: replaced is not none,
-  }
-
-  // The new folder gets the old one's permission bits less the umask. So it's made under a umask
-  // that takes none of them away, and the user's own is back before anything is put in it.
-  own_umask = replaced.map(empty => ProcessControl.umask(~empty.mode & 0o777))
-  file_trees.save_tree_with(folder, options, (edit tree) => {
-    if own_umask is some(mask) { _ = ProcessControl.umask(mask) }
-
+  folder.save((edit tree) => {
     add_index(edit tree, dome, numbers)
     tree.add_folder("tiles")
     for index in 0..dome.tiles.size { add_tile(edit tree, dome, index, numbers) }
