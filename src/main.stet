@@ -9,6 +9,7 @@ import ./catalog { Epoch }
 import ./dome { Overfull }
 import ./grid { BandCount, Grid }
 import ./merging { Brightness }
+import ./numbering { Numbers }
 import ./out_folder { Refusal }
 import ./output
 import ./overlays { Overlay }
@@ -77,7 +78,7 @@ fn run(options: Options) {
       }
   }
 
-  claim before output.save(_, saved, ids, written, _) {
+  claim before output.save(dome: saved, ids: ids, overlays: written) {
     any dome.build(_, _, _, _, _, _) returned whole { identical(saved, whole) }
       and any read_overlays(_, _) returned used { written == used }
       and any catalog.read(_, _, _) returned listed { identical(ids, listed.ids) }
@@ -105,11 +106,12 @@ fn run(options: Options) {
     max_shift,
     options.min_brightness,
   )
-  findings = Report(source, built, drawn_over, options.separation)
+  numbers = Numbers(built)
+  findings = Report(source, built, numbers, drawn_over, options.separation)
 
   // The folder may have been made or changed during the work.
   folder = out_folder.approve(options.out)
-  output.save(folder, built, source.ids, drawn_over, findings.full_text())
+  output.save(folder, built, numbers, source.ids, drawn_over, findings.full_text())
 
   io.write_stdout(findings.summary) catch unprinted {
     warn("the summary is only in report.txt, since it couldn't be printed: {unprinted.unquoted()}")

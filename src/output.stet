@@ -10,13 +10,20 @@ import ./sky { degrees_text }
 
 const chunk_bytes = 1 << 16
 
-pub fn save(folder: OutFolder, dome: Dome, ids: Set<Text>, overlays: [Overlay], report: Str) {
+pub fn save(
+  folder: OutFolder,
+  dome: Dome,
+  numbers: Numbers,
+  ids: Set<Text>,
+  overlays: [Overlay],
+  report: Str,
+) {
+  proved require numbers.are_for(dome)
   proved require every overlay in overlays { overlay.is_drawn_in(dome) }
 
   // No failure is hidden, and none is made up once the folder is there.
   claim succeeds == (file_trees.save_tree_with returned _)
 
-  numbers = Numbers(dome)
   folder.save((edit tree) => {
     add_index(edit tree, dome, numbers)
     tree.add_folder("tiles")

@@ -1,7 +1,7 @@
 // Labels and constellation lines. Both are sheets in which some columns name stars. The other
 // columns, such as a label's text or a line's color, belong to the dome, and are passed on.
 import ./dome { Dome }
-import ./merging { Merged, Star }
+import ./merging { Merged, Point, Star }
 import ./numbering { Numbers, leads_to }
 import ./sheets { Sheet }
 
@@ -25,6 +25,13 @@ pub type Row { pub readonly cells: List<Text>, pub readonly references: List<Ref
   claim @references.all_distinct(reference => reference.column)
 
 pub data Overlay { kind: Kind, header: List<Text>, rows: List<Row> }
+
+// A line's two stars, as indexes in the catalog.
+pub data Ends { from: Size, to: Size }
+
+// A point that labels of two or more different stars lead to. `stars` has each of those once, in
+// the labels' order. A star may have several labels, and `label_count` counts them all.
+pub data SharedPoint { point: Point, stars: List<Size>, label_count: Size }
 
 pub fn read(kind: Kind, path: Path, ids: Set<Text>) -> Overlay {
   claim if succeeds {
@@ -112,13 +119,18 @@ fn Overlay.stars(self) -> List<Size> {
 }
 
 // Whether this is a line with both ends at one point, which leaves nothing to draw.
-pub fn Row.is_collapsed(self, merged: Merged) -> Bool {
+fn Row.is_collapsed(self, merged: Merged) -> Bool {
   @references is [from, to] and merged.point_of[from.star] == merged.point_of[to.star]
 }
 
-// Finds the points that labels of two or more different stars lead to. For each, it returns the
-// star of every label there, in the labels' order.
-pub fn Overlay.shared_points(self, merged: Merged) -> List<List<Size>> {
+// Finds the lines that are left out of the rewritten rows.
+pub fn Overlay.collapsed_lines(self, merged: Merged) -> List<Ends> {
+  @rows
+    .filter(row => row.is_collapsed(merged))
+    .map(row => Ends { from: row.references[0].star, to: row.references[1].star })
+}
+
+pub fn Overlay.shared_points(self, merged: Merged) -> List<SharedPoint> {
   if @kind is not :labels { return [] }
 
   // Of two stars in a point, one isn't its brightest. That saves grouping most of the labels.
@@ -130,7 +142,11 @@ pub fn Overlay.shared_points(self, merged: Merged) -> List<List<Size>> {
     .filter(star => candidates.has(merged.point_of[star]))
     .group_by(star => merged.point_of[star])
   by_point.retain((_, stars) => stars.any(star => star != stars[0]))
-  by_point.values()
+  by_point.map((id, stars) => SharedPoint {
+    point: merged.points[id],
+    stars: Set.of(stars).keys(),
+    label_count: stars.size,
+  })
 }
 
 // Returns the rows that the dome gets, with a new star number in place of each id.

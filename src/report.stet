@@ -5,7 +5,7 @@ import ./catalog { Catalog }
 import ./dome { Dome }
 import ./merging { Brightness }
 import ./numbering { Numbers }
-import ./overlays { Overlay }
+import ./overlays { Ends, Overlay, SharedPoint }
 import ./sky
 import ./space { Separation }
 import ./tiles { Tile }
@@ -21,11 +21,13 @@ data Shift { star: Size, arcseconds: F64 }
 pub fn Report.new(
   source: Catalog,
   dome: Dome,
+  numbers: Numbers,
   overlays: [Overlay],
   separation: Separation,
 ) -> Report {
+  left_out = overlays.flat_map(overlay => overlay.collapsed_lines(dome.merged))
   shared_points = overlays.flat_map(overlay => overlay.shared_points(dome.merged))
-  var text = summary(source, dome, overlays, shared_points), warning: Text? = none
+  var text = summary(source, dome, overlays, left_out, shared_points), warning: Text? = none
   if widest_merge(source, dome) is some(shift) {
     leader = dome.merged.point_for(shift.star).brightest_star
     (from, to) = (shown_id(source, shift.star), shown_id(source, leader))
@@ -43,8 +45,8 @@ pub fn Report.new(
     summary: text,
     warning,
     details: depth_table(dome)
-      + collapsed_lines(source, dome, overlays)
-      + shared_point_list(source, dome, shared_points),
+      + left_out_list(source, left_out)
+      + shared_point_list(source, numbers, shared_points),
   }
 }
 
@@ -70,7 +72,13 @@ fn widest_merge(source: Catalog, dome: Dome) -> Shift? {
 
 pub fn Report.full_text(self) -> Text { "{@summary}\n{@details}" }
 
-fn summary(source: Catalog, dome: Dome, overlays: [Overlay], shared_points: [List<Size>]) -> Text {
+fn summary(
+  source: Catalog,
+  dome: Dome,
+  overlays: [Overlay],
+  left_out: [Ends],
+  shared_points: [SharedPoint],
+) -> Text {
   drawn = dome.tiles.sum(tile => tile.points.size)
   faded = dome.tiles.sum(tile => tile.faded.size)
   total_light = source.stars.sum(star => star.brightness)
@@ -93,20 +101,25 @@ fn summary(source: Catalog, dome: Dome, overlays: [Overlay], shared_points: [Lis
 
   if depth_range(dome) is some(range) { text.add("Depth:      {range}\n") }
 
-  sharing = shared_points.sum(stars => stars.size)
   for overlay in overlays {
-    left_out = overlay.rows.count(row => row.is_collapsed(dome.merged))
-    written = (overlay.rows.size - left_out).with_commas()
     text.add(match overlay.kind {
-      :labels if sharing > 0 =>
-        "Labels:     {written} written, {sharing.with_commas()} sharing a point\n"
-      :labels => "Labels:     {written} written\n"
-      :lines =>
-        "Lines:      {written} written, {left_out.with_commas()} left out since their ends merged\n"
+      :labels => "Labels:     {label_counts(overlay, shared_points)}\n"
+      :lines => "Lines:      {line_counts(overlay, left_out)}\n"
     })
   }
 
   text
+}
+
+fn label_counts(labels: Overlay, shared_points: [SharedPoint]) -> Text {
+  written = "{labels.rows.size.with_commas()} written"
+  sharing = shared_points.sum(shared => shared.label_count)
+  if sharing == 0 { written } else { "{written}, {sharing.with_commas()} sharing a point" }
+}
+
+fn line_counts(lines: Overlay, left_out: [Ends]) -> Text {
+  written = lines.rows.size - left_out.size
+  "{written.with_commas()} written, {left_out.size.with_commas()} left out since their ends merged"
 }
 
 // Returns none if no tile has a depth, and none lost it by having too many points.
@@ -175,24 +188,19 @@ fn brightness_or_dash(brightness: Brightness?) -> Text {
   if brightness is some(light) { light.with_commas() } else { "-" }
 }
 
-fn collapsed_lines(source: Catalog, dome: Dome, overlays: [Overlay]) -> Text {
-  var text = ""
-  for overlay in overlays {
-    for row in overlay.rows.filter(row => row.is_collapsed(dome.merged)) {
-      text.add(row.references.map(end => shown_id(source, end.star)).join(" to ") + "\n")
-    }
-  }
+fn left_out_list(source: Catalog, left_out: [Ends]) -> Text {
+  if left_out.is_empty() { return "" }
 
-  if text.is_empty() { "" } else { "\nLines left out since their ends merged\n{text}" }
+  lines = left_out.map(ends => "{shown_id(source, ends.from)} to {shown_id(source, ends.to)}\n")
+  "\nLines left out since their ends merged\n" + lines.join("")
 }
 
-fn shared_point_list(source: Catalog, dome: Dome, shared_points: [List<Size>]) -> Text {
+fn shared_point_list(source: Catalog, numbers: Numbers, shared_points: [SharedPoint]) -> Text {
   if shared_points.is_empty() { return "" }
 
-  numbers = Numbers(dome)
-  var lines = shared_points.map(stars => {
-    number = numbers.of_drawn(dome.merged.point_for(stars[0]))
-    ids = Set.of(stars).map(star => shown_id(source, star))
+  var lines = shared_points.map(shared => {
+    number = numbers.of_drawn(shared.point)
+    ids = shared.stars.map(star => shown_id(source, star))
     (number, "star {number}: {ids.join(", ")}\n")
   })
 
