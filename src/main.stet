@@ -107,7 +107,7 @@ fn run(options: Options) {
     options.min_brightness,
   )
   numbers = Numbers(built)
-  findings = Report(source, built, numbers, drawn_over, options.separation)
+  findings = Report(source, built, numbers, drawn_over, options.separation, options.max_shift)
 
   // The folder may have been made or changed during the work.
   folder = out_folder.approve(options.out)

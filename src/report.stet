@@ -2,6 +2,7 @@
 import printf
 import unicode
 import ./catalog { Catalog }
+import ./chains { Chain }
 import ./dome { Dome }
 import ./merging { Brightness }
 import ./numbering { Numbers }
@@ -15,8 +16,11 @@ const wide_merge_separations = 10.0
 
 pub data Report { summary: Text, warning: Text?, details: Text }
 
-// How far a star's light was carried, to the point that it's part of.
-data Shift { star: Size, arcseconds: F64 }
+// What merging did that the team may not expect.
+data MergeEffects { widest: Shift?, left_out: List<Ends>, shared_points: List<SharedPoint> }
+
+// How far a star's light was carried, to the star that its point stands on.
+data Shift { from: Size, to: Size, arcseconds: F64 }
 
 pub fn Report.new(
   source: Catalog,
@@ -24,36 +28,24 @@ pub fn Report.new(
   numbers: Numbers,
   overlays: [Overlay],
   separation: Separation,
+  max_shift: Separation?,
 ) -> Report {
-  left_out = overlays.flat_map(overlay => overlay.collapsed_lines(dome.merged))
-  shared_points = overlays.flat_map(overlay => overlay.shared_points(dome.merged))
-  var text = summary(source, dome, overlays, left_out, shared_points), warning: Text? = none
-  if widest_merge(source, dome) is some(shift) {
-    leader = dome.merged.point_for(shift.star).brightest_star
-    (from, to) = (shown_id(source, shift.star), shown_id(source, leader))
-    distance = "{shift.arcseconds.to_fixed(1)} arcseconds"
-    text.add("Merges:     the widest is {distance}, from {from} to {to}\n")
-
-    // The second term is for rounding, which would otherwise count when the separation is 0.
-    is_wide = shift.arcseconds > wide_merge_separations * separation + 1e-6
-    if is_wide and dome.split_chains is none {
-      warning = "a chain of close stars carried light {distance}. The sky around {to} may be too crowded for this separation. Use --max-shift to split such chains"
-    }
+  effects = MergeEffects {
+    widest: widest_merge(source, dome),
+    left_out: overlays.flat_map(overlay => overlay.collapsed_lines(dome.merged)),
+    shared_points: overlays.flat_map(overlay => overlay.shared_points(dome.merged)),
   }
 
   Report {
-    summary: text,
-    warning,
+    summary: summary(source, dome, overlays, effects),
+    warning: wide_merge_warning(source, effects.widest, separation, max_shift),
     details: depth_table(dome)
-      + left_out_list(source, left_out)
-      + shared_point_list(source, numbers, shared_points),
+      + left_out_list(source, effects.left_out)
+      + shared_point_list(source, numbers, effects.shared_points),
   }
 }
 
-// An id comes from the catalog, so it mustn't be able to add a line or to control a terminal.
-fn shown_id(source: Catalog, star: Size) -> Text {
-  printf.replace_control_chars(source.ids.key_at(star))
-}
+pub fn Report.full_text(self) -> Text { "{@summary}\n{@details}" }
 
 // Returns none if no stars merged.
 fn widest_merge(source: Catalog, dome: Dome) -> Shift? {
@@ -64,51 +56,84 @@ fn widest_merge(source: Catalog, dome: Dome) -> Shift? {
 
     arcseconds = star.position.arcseconds_to(point.position)
     if widest is some(shift) and shift.arcseconds >= arcseconds { continue }
-    widest = Shift { star: index, arcseconds }
+    widest = Shift { from: index, to: point.brightest_star, arcseconds }
   }
 
   widest
 }
 
-pub fn Report.full_text(self) -> Text { "{@summary}\n{@details}" }
+fn Shift.distance(self) -> Text { "{@arcseconds.to_fixed(1)} arcseconds" }
 
-fn summary(
+// An id comes from the catalog, so it mustn't be able to add a line or to control a terminal.
+fn shown_id(source: Catalog, star: Size) -> Text {
+  printf.replace_control_chars(source.ids.key_at(star))
+}
+
+fn wide_merge_warning(
   source: Catalog,
-  dome: Dome,
-  overlays: [Overlay],
-  left_out: [Ends],
-  shared_points: [SharedPoint],
-) -> Text {
-  drawn = dome.tiles.sum(tile => tile.points.size)
-  faded = dome.tiles.sum(tile => tile.faded.size)
-  total_light = source.stars.sum(star => star.brightness)
-  drawn_light = dome.tiles.sum(tile => tile.points.sum(point => point.brightness))
-  glow = dome.tiles.sum(tile => tile.glow())
-  overflowed = dome.tiles.count(tile => tile.had_too_many(dome.min_brightness))
+  widest: Shift?,
+  separation: Separation,
+  max_shift: Separation?,
+) -> Text? {
+  // A team that gives a max shift has chosen how far light may be carried.
+  if max_shift is not none { return none }
 
-  var text = "Stars:      {source.stars.size.with_commas()} read, {dome.merged.points.size.with_commas()} after merging\n"
-  if dome.split_chains is some(chains) {
-    pieces = chains.sum(chain => chain.points)
-    text.add("Chains:     {chains.size.with_commas()} split into {pieces.with_commas()} points\n")
-  }
+  // The second term is for rounding, which would otherwise count when the separation is 0.
+  shift = try widest
+  if shift.arcseconds <= wide_merge_separations * separation + 1e-6 { return none }
 
-  text += """
-    Points:     {drawn.with_commas()} drawn, {faded.with_commas()} turned into glow
-    Brightness: {total_light.with_commas()} = {drawn_light.with_commas()} in points + {glow.with_commas()} in glow
-    Tiles:      {dome.tiles.size.with_commas()}, of which {overflowed.with_commas()} had too many points
+  "a chain of close stars carried light {shift.distance()}. The sky around {shown_id(source, shift.to)} may be too crowded for this separation. Use --max-shift to split such chains"
+}
 
-    """
-
+// Each of its lines is added here, in order.
+fn summary(source: Catalog, dome: Dome, overlays: [Overlay], effects: MergeEffects) -> Text {
+  var text = "Stars:      {star_counts(source, dome)}\n"
+  if dome.split_chains is some(chains) { text.add("Chains:     {chain_counts(chains)}\n") }
+  text.add("Points:     {point_counts(dome)}\n")
+  text.add("Brightness: {light_totals(source, dome)}\n")
+  text.add("Tiles:      {tile_counts(dome)}\n")
   if depth_range(dome) is some(range) { text.add("Depth:      {range}\n") }
 
   for overlay in overlays {
     text.add(match overlay.kind {
-      :labels => "Labels:     {label_counts(overlay, shared_points)}\n"
-      :lines => "Lines:      {line_counts(overlay, left_out)}\n"
+      :labels => "Labels:     {label_counts(overlay, effects.shared_points)}\n"
+      :lines => "Lines:      {line_counts(overlay, effects.left_out)}\n"
     })
   }
 
+  if effects.widest is some(shift) {
+    (from, to) = (shown_id(source, shift.from), shown_id(source, shift.to))
+    text.add("Merges:     the widest is {shift.distance()}, from {from} to {to}\n")
+  }
+
   text
+}
+
+fn star_counts(source: Catalog, dome: Dome) -> Text {
+  "{source.stars.size.with_commas()} read, {dome.merged.points.size.with_commas()} after merging"
+}
+
+fn chain_counts(split: [Chain]) -> Text {
+  pieces = split.sum(chain => chain.points)
+  "{split.size.with_commas()} split into {pieces.with_commas()} points"
+}
+
+fn point_counts(dome: Dome) -> Text {
+  drawn = dome.tiles.sum(tile => tile.points.size)
+  faded = dome.tiles.sum(tile => tile.faded.size)
+  "{drawn.with_commas()} drawn, {faded.with_commas()} turned into glow"
+}
+
+fn light_totals(source: Catalog, dome: Dome) -> Text {
+  total = source.stars.sum(star => star.brightness)
+  drawn = dome.tiles.sum(tile => tile.points.sum(point => point.brightness))
+  glow = dome.tiles.sum(tile => tile.glow())
+  "{total.with_commas()} = {drawn.with_commas()} in points + {glow.with_commas()} in glow"
+}
+
+fn tile_counts(dome: Dome) -> Text {
+  overflowed = dome.tiles.count(tile => tile.had_too_many(dome.min_brightness))
+  "{dome.tiles.size.with_commas()}, of which {overflowed.with_commas()} had too many points"
 }
 
 fn label_counts(labels: Overlay, shared_points: [SharedPoint]) -> Text {
