@@ -1,6 +1,6 @@
 // Worked examples of a catalog's ref_epoch column, which run the real main on a simulated machine.
 import server/scenarios { CommandResult, read_file, run_command }
-import ./main
+import ./commands { refusal, with_stars }
 
 const fit = "stars.csv --date 2027-03-01 --separation 60 --limit 5 --bands 2 --out sky"
 const header = "id,ra,dec,pm_ra,pm_dec,brightness,ref_epoch\n"
@@ -14,10 +14,6 @@ const mixed = header + """
   hip,250,20,0,10000,60,1991.25
   H,250,20.1,0,0,6,
   """
-
-fn with_stars(stars: Str, scene: fn()) {
-  scenarios.run(main.main, autostart: false, files: [("stars.csv", stars)], scene)
-}
 
 test "Barnard's Star moves from Gaia's year" with scenarios {
   with_stars(header + "Barnard,269.4485025,4.7394201,-801.551,10362.394,9,2016.0\n", () => {
@@ -57,17 +53,17 @@ test "with --epoch, even 2000, the column is ignored" with scenarios {
 }
 
 test "a cell that isn't a year is refused, with its line and its column" with scenarios {
-  stderr = "starfit: stars.csv, line 7: ref_epoch has to be a year from 0 to 9999, or blank\n"
+  message = "stars.csv, line 7: ref_epoch has to be a year from 0 to 9999, or blank"
   with_stars(mixed + "unknown\n", () => {
-    expect run_command(fit) == CommandResult { exit_code: 2, stderr }
+    expect run_command(fit) == refusal(2, message)
     expect read_file("sky/tiles.csv") is none
   })
 }
 
 test "a second ref_epoch column is refused, unless --epoch is given" with scenarios {
-  stderr = "starfit: stars.csv: more than one column is called ref_epoch\n"
+  message = "stars.csv: more than one column is called ref_epoch"
   with_stars("ref_epoch," + header + "2016,a,10,20,0,0,1,2000\n", () => {
-    expect run_command(fit) == CommandResult { exit_code: 2, stderr }
+    expect run_command(fit) == refusal(2, message)
     expect run_command("{fit} --epoch 2016").exit_code == 0
   })
 }

@@ -1,4 +1,5 @@
 import random
+import ./samples { on_a_line }
 
 // Tries each place against all the leaders before it.
 fn plain_leaders(places: [Place], reach: Int) -> List<Size> {
@@ -15,8 +16,6 @@ fn plain_leaders(places: [Place], reach: Int) -> List<Size> {
 
   leader_of
 }
-
-fn on_a_line(xs: [Int]) -> List<Place> { xs.map(x => Place { x, y: 0, z: 0 }) }
 
 test "a leader takes what's within its reach, and a place that's taken takes nothing" {
   expect find(on_a_line([0, 10, 11, 21, 22]), 10) == [0, 0, 2, 2, 4]

@@ -3,6 +3,7 @@ import server/scenarios {
   CommandResult, check_all_or_nothing, check_concurrent, main_host, read_file, run_command,
   write_file,
 }
+import ./commands { lines_of, refusal, rows_of, text_of, with_stars }
 
 // After ten years, `fast` has crossed into the next tile, and is 18 arcseconds from `bright`.
 const stars = """
@@ -16,21 +17,8 @@ const stars = """
 
 const fit = "stars.csv --date 2026-01-01 --epoch 2016 --separation 20 --bands 2"
 
-fn with_tool(scene: fn()) {
-  scenarios.run(main, autostart: false, files: [("stars.csv", stars)], scene)
-}
-
-fn lines_of(path: Str) -> List<Text> {
-  text = read_file(path) else panic("{path} wasn't written")
-  text.lines().map(line => "{line}")
-}
-
-fn refusal(exit_code: u8, message: Str) -> CommandResult {
-  CommandResult { exit_code, stderr: "starfit: {message}\n" }
-}
-
 test "a catalog is moved, merged, fitted and numbered" with scenarios {
-  with_tool(() => {
+  with_stars(stars, () => {
     expect run_command("{fit} --limit 2 -o sky").exit_code == 0
     expect lines_of("sky/tiles.csv") == [
       "tile,ra_from,ra_to,dec_from,dec_to,first_star,stars,glow",
@@ -42,25 +30,24 @@ test "a catalog is moved, merged, fitted and numbered" with scenarios {
       "5,240,360,0,90,,0,0",
     ]
     expect read_file("sky/tiles/0.csv") == "star,ra,dec,brightness\n"
-    expect lines_of("sky/tiles/2.csv")[1..] == ["1,300,-60,3"]
-    expect lines_of("sky/tiles/3.csv")[1..] == ["2,10,0.005,120", "3,50,45.5,7"]
+    expect rows_of("sky/tiles/2.csv") == ["1,300,-60,3"]
+    expect rows_of("sky/tiles/3.csv") == ["2,10,0.005,120", "3,50,45.5,7"]
     expect lines_of("sky/sources.csv")
       == ["id,tile,star", "faint,3,", "bright,3,2", "fast,3,2", "\"a, b\",3,3", "south,2,1"]
   })
 }
 
 test "by default, the epoch is 2000 and there are 412 tiles" with scenarios {
-  with_tool(() => {
+  with_stars(stars, () => {
     // It's ten Julian years to this day, so `fast` is at the equator, less a trace for the curve.
     expect run_command("stars.csv --date 2010-01-01 --separation 1 --limit 2 -o sky").exit_code == 0
-    expect lines_of("sky/tiles.csv")[1..].size == 412
-    expect lines_of("sky/tiles/171.csv")[1..] == ["2,10,-0.0000001,20"]
+    expect rows_of("sky/tiles.csv").size == 412
+    expect rows_of("sky/tiles/171.csv") == ["2,10,-0.0000001,20"]
   })
 }
 
 test "bad input is refused, and nothing is written" with scenarios {
-  with_tool(() => {
-    write_file("stars.csv", stars + "\nlast,0,91,0,0,1")
+  with_stars(stars + "\nlast,0,91,0,0,1", () => {
     expect run_command("{fit} --limit 2 -o sky")
       == refusal(2, "stars.csv, line 7: dec has to be a number from -90 to 90")
     expect run_command("no-{fit} --limit 2 -o sky")
@@ -99,7 +86,7 @@ test "an option that's out of range is refused" with scenarios {
   name = wrong.cut(' ').0
   required: List<Text> = ["--date 2026-01-01", "--limit 2", "--separation 20"]
   others = required.filter(option => not option.starts_with(name)).join(" ")
-  with_tool(() => {
+  with_stars(stars, () => {
     result = run_command("stars.csv -o sky {others} {wrong}")
     expect result.exit_code == 2 and result.stderr.contains(name)
   })
@@ -107,7 +94,7 @@ test "an option that's out of range is refused" with scenarios {
 
 test "a second file of labels or lines is refused, and doesn't replace the first" with scenarios {
   option = each("--labels", "--lines")
-  with_tool(() => {
+  with_stars(stars, () => {
     write_file("first.csv", "star,from,to\nfaint,faint,south\n")
     write_file("second.csv", "star,from,to\nbright,bright,south\n")
     result = run_command("{fit} --limit 2 -o sky {option} first.csv {option} second.csv")
@@ -117,7 +104,7 @@ test "a second file of labels or lines is refused, and doesn't replace the first
 }
 
 test "nothing that exists is overwritten" with scenarios {
-  with_tool(() => {
+  with_stars(stars, () => {
     write_file("sky/keep.txt", "mine")
     for name in ["sky", "stars.csv", "."] {
       expect run_command("{fit} --limit 2 -o {name}")
@@ -129,13 +116,13 @@ test "nothing that exists is overwritten" with scenarios {
 }
 
 test "a labeled star stays a point, and its label gets the new number" with scenarios {
-  with_tool(() => {
+  with_stars(stars, () => {
     write_file(
       "labels.csv",
       "text,star,size\n\"Dim, but famous\",faint,9\nRunaway,fast,\nβ,bright, 2\n",
     )
     expect run_command("{fit} --limit 2 -o sky --labels labels.csv").exit_code == 0
-    expect lines_of("sky/tiles/3.csv")[1..] == ["2,10,0.005,120", "3,20,30,1"]
+    expect rows_of("sky/tiles/3.csv") == ["2,10,0.005,120", "3,20,30,1"]
     expect lines_of("sky/labels.csv")
       == ["text,star,size", "\"Dim, but famous\",3,9", "Runaway,2,", "β,2, 2"]
     expect read_file("sky/lines.csv") is none
@@ -143,7 +130,7 @@ test "a labeled star stays a point, and its label gets the new number" with scen
 }
 
 test "lines stay attached, and one whose ends merged is left out" with scenarios {
-  with_tool(() => {
+  with_stars(stars, () => {
     write_file(
       "lines.csv",
       "figure,from,to\nKite,south,fast\nKite,fast,bright\nKite,bright,faint\n",
@@ -156,7 +143,7 @@ test "lines stay attached, and one whose ends merged is left out" with scenarios
 
 test "a line's ends are found by their headings, and spaces around an id don't count"
     with scenarios {
-  with_tool(() => {
+  with_stars(stars, () => {
     write_file("lines.csv", " to,star,from \n south ,fast,faint\n")
     expect run_command("{fit} --limit 2 -o sky --lines lines.csv").exit_code == 0
     expect lines_of("sky/lines.csv") == [" to,star,from ", "1,fast,3"]
@@ -164,7 +151,7 @@ test "a line's ends are found by their headings, and spaces around an id don't c
 }
 
 test "columns that are passed on may share a name" with scenarios {
-  with_tool(() => {
+  with_stars(stars, () => {
     write_file("labels.csv", "text,star,text\nSouth,south,Sud\n")
     expect run_command("{fit} --limit 2 -o sky --labels labels.csv").exit_code == 0
     expect lines_of("sky/labels.csv") == ["text,star,text", "South,1,Sud"]
@@ -172,7 +159,7 @@ test "columns that are passed on may share a name" with scenarios {
 }
 
 test "a line break in a label is passed on as it was written" with scenarios {
-  with_tool(() => {
+  with_stars(stars, () => {
     write_file("labels.csv", "star,text\r\nsouth,\"two\r\nlines\"\r\n")
     expect run_command("{fit} --limit 2 -o sky --labels labels.csv").exit_code == 0
     expect read_file("sky/labels.csv") == "star,text\n1,\"two\r\nlines\"\n"
@@ -180,7 +167,7 @@ test "a line break in a label is passed on as it was written" with scenarios {
 }
 
 test "an id can't control the terminal, in the summary, a warning or a mistake" with scenarios {
-  with_tool(() => {
+  with_stars(stars, () => {
     chain = List.filled_by(13, i => "\u{1b}[2J{i},10,{F64(i) * 0.005},,,{i}")
     write_file("stars.csv", stars.lines()[0] + "\n" + chain.join("\n"))
     write_file("labels.csv", "star\n\u{1b}[2J\n")
@@ -200,13 +187,12 @@ fn texts_for_ids(prefix: Str, folder: Str) -> List<Text> {
   write_file("stars.csv", stars.lines()[0] + "\n" + chain.join("\n"))
   write_file("lines.csv", "from,to\n{ids[0]},{ids[1]}\n")
   result = run_command("{fit} --limit 2 -o {folder} --lines lines.csv")
-  report = read_file("{folder}/report.txt") else panic("the report wasn't written")
-  [result.stdout, result.stderr, report]
+  [result.stdout, result.stderr, text_of("{folder}/report.txt")]
 }
 
 test "an id can't hide text, or add a line to the summary, the warning or the report"
     with scenarios {
-  with_tool(() => {
+  with_stars(stars, () => {
     for text in texts_for_ids("a\u{1b}[8m\nLabels: ", "sky") {
       expect text.contains("[8m") and not text.contains("\u{1b}") and not text.contains("\nLabels")
     }
@@ -215,7 +201,7 @@ test "an id can't hide text, or add a line to the summary, the warning or the re
 
 test "whatever an id holds, the only controls in the texts are their own line ends" (prefix: Text)
     with scenarios {
-  with_tool(() => {
+  with_stars(stars, () => {
     controls = [texts_for_ids("a", "plain"), texts_for_ids("a{prefix}", "odd")].map(
       texts => texts.map(text => text.char_list().filter(char => char.is_unsafe_to_print()))
     )
@@ -224,7 +210,7 @@ test "whatever an id holds, the only controls in the texts are their own line en
 }
 
 test "a label or a line has to name a star in the catalog" with scenarios {
-  with_tool(() => {
+  with_stars(stars, () => {
     write_file("in.csv", "from,to\nfast,south\nfast,Vega\n")
     expect run_command("{fit} --limit 2 -o sky --lines in.csv")
       == refusal(2, "in.csv, line 3: the catalog has no star with the id \"Vega\"")
@@ -234,7 +220,7 @@ test "a label or a line has to name a star in the catalog" with scenarios {
 }
 
 test "nothing is written if labels and lines need more than a tile holds" with scenarios {
-  with_tool(() => {
+  with_stars(stars, () => {
     write_file("labels.csv", "star\n\"a, b\"\n")
     write_file("lines.csv", "from,to\nfaint,fast\n")
     result = run_command("{fit} --limit 2 -o sky --labels labels.csv --lines lines.csv")
@@ -248,7 +234,7 @@ test "nothing is written if labels and lines need more than a tile holds" with s
 }
 
 test "the report says how faint each tile goes" with scenarios {
-  with_tool(() => {
+  with_stars(stars, () => {
     write_file("labels.csv", "star\nfaint\n")
     write_file("lines.csv", "from,to\nsouth,fast\nfast,bright\n")
     result = run_command("{fit} --limit 2 -o sky --labels labels.csv --lines lines.csv")
@@ -283,7 +269,7 @@ test "the report says how faint each tile goes" with scenarios {
 }
 
 test "the summary's worst depth doesn't hide a tile that lost its brightest point" with scenarios {
-  with_tool(() => {
+  with_stars(stars, () => {
     write_file("labels.csv", "star\nfaint\n")
     expect run_command("{fit} --limit 1 -o sky --labels labels.csv").stdout
       .lines()
@@ -295,25 +281,23 @@ test "the summary's worst depth doesn't hide a tile that lost its brightest poin
 
 test "a catalog with no stars is refused, and nothing is written" with scenarios {
   ending = each("", "\n", "\r\n\r\n")
-  with_tool(() => {
-    write_file("stars.csv", stars.lines()[0] + ending)
+  with_stars(stars.lines()[0] + ending, () => {
     expect run_command("{fit} --limit 2 -o sky") == refusal(2, "stars.csv: there are no stars")
     expect not main_host().edit_disk(disk => disk.is_folder("sky"))
   })
 }
 
 test "one star with no light is enough, and labels and lines may have no rows" with scenarios {
-  with_tool(() => {
-    write_file("stars.csv", stars.lines()[0] + "\ndark,10,20,,,0")
+  with_stars(stars.lines()[0] + "\ndark,10,20,,,0", () => {
     write_file("empty.csv", "star,from,to\n")
     expect run_command("{fit} --limit 2 -o sky --labels empty.csv --lines empty.csv").exit_code == 0
-    expect lines_of("sky/tiles/3.csv")[1..] == ["1,10,20,0"]
+    expect rows_of("sky/tiles/3.csv") == ["1,10,20,0"]
   })
 }
 
 test "a chain that carries light more than ten separations gets a warning" with scenarios {
   links = each(11, 12)
-  with_tool(() => {
+  with_stars(stars, () => {
     // The stars are 18 arcseconds apart, and the last is the brightest.
     chain = List.filled_by(links + 1, i => "s{i},10,{F64(i) * 0.005},,,{i}")
     write_file("stars.csv", stars.lines()[0] + "\n" + chain.join("\n"))
@@ -330,7 +314,7 @@ test "a chain that carries light more than ten separations gets a warning" with 
 }
 
 test "chains.csv has ids as they were given, and only the summary has commas" with scenarios {
-  with_tool(() => {
+  with_stars(stars, () => {
     chain = List.filled_by(2001, i => "\"s, {i}\",10,{F64(i) * 0.005},,,1")
     write_file("stars.csv", stars.lines()[0] + "\n" + chain.join("\n"))
     result = run_command("{fit} --limit 2 -o sky --max-shift 20")
@@ -341,11 +325,11 @@ test "chains.csv has ids as they were given, and only the summary has commas" wi
 }
 
 test "after a kill, a power cut or a failing disk, the folder is whole or absent" with scenarios {
-  with_tool(() => check_all_or_nothing("{fit} --limit 2 -o sky"))
+  with_stars(stars, () => check_all_or_nothing("{fit} --limit 2 -o sky"))
 }
 
 test "the labels and lines are saved with the tiles, or not at all" with scenarios {
-  with_tool(() => {
+  with_stars(stars, () => {
     write_file("labels.csv", "star\nfaint\n")
     write_file("lines.csv", "from,to\nsouth,fast\n")
     one_tile = fit.replace("--bands 2", "--bands 1")
@@ -355,13 +339,14 @@ test "the labels and lines are saved with the tiles, or not at all" with scenari
 
 test "two runs for one folder never mix their files" with scenarios {
   // A run gives way, on purpose, to one that's already saving.
-  with_tool(() => check_concurrent("{fit} --limit 1 -o sky", "{fit} --limit 3 -o sky", busy: [
-    "it's busy",
-  ]))
+  with_stars(
+    stars,
+    () => check_concurrent("{fit} --limit 1 -o sky", "{fit} --limit 3 -o sky", busy: ["it's busy"]),
+  )
 }
 
 test "a sky that was saved is a success, even if the summary can't be printed" with scenarios {
-  with_tool(() => {
+  with_stars(stars, () => {
     process = scenarios.start_command("{fit} --limit 2 -o sky")
     process.close_output()
     expect process.wait_for_exit(60s) == 0
@@ -371,7 +356,7 @@ test "a sky that was saved is a success, even if the summary can't be printed" w
 }
 
 test "a folder that can't be saved is reported" with scenarios {
-  with_tool(() => {
+  with_stars(stars, () => {
     expect run_command("{fit} --limit 2 -o missing/sky")
       == refusal(3, "couldn't save missing/sky: no such file or folder")
   })
@@ -399,8 +384,7 @@ test "a catalog as a spreadsheet exports it is fitted" with scenarios {
     Merges:     the widest is 10.8 arcseconds, from Sirius, B to Sirius
 
     """
-  with_tool(() => {
-    write_file("stars.csv", rows.join("\r\n") + "\r\n")
+  with_stars(rows.join("\r\n") + "\r\n", () => {
     expect run_command("stars.csv --date 2027-03-01 --separation 60 --limit 1 --out sky")
       == CommandResult { stdout: summary }
   })
@@ -419,8 +403,7 @@ test "what merging did to labels and lines is reported, and a second run changes
     Merges:     the widest is 36.0 arcseconds, from B to A
 
     """
-  with_tool(() => {
-    write_file("stars.csv", header + "A,10,20,0,0,100\nB,10,20.01,0,0,30\nC,130,20,0,0,70\n")
+  with_stars(header + "A,10,20,0,0,100\nB,10,20.01,0,0,30\nC,130,20,0,0,70\n", () => {
     write_file("labels.csv", "star,text\nB,Companion\nA,Alpha\n")
     write_file("lines.csv", "from,to,figure\nA,B,Kite\nB,C,Kite\nC,C,Kite\n")
     expect run_command("{show} --labels labels.csv --lines lines.csv --out sky")
@@ -456,8 +439,7 @@ test "a star with a blank motion stays put while its companion moves on" with sc
     Merges:     the widest is 36.0 arcseconds, from still to runner
 
     """
-  with_tool(() => {
-    write_file("stars.csv", catalog)
+  with_stars(catalog, () => {
     expect run_command(show.replace("2027-03-01", "1900-01-01") + " --out sky")
       == CommandResult { stdout: summary }
   })
@@ -480,8 +462,7 @@ test "a run that fails says why, and writes nothing" with scenarios {
     ),
     ("", "--out missing/sky", 3, "couldn't save missing/sky: no such file or folder"),
   )
-  with_tool(() => {
-    write_file("stars.csv", two_stars + last_row)
+  with_stars(two_stars + last_row, () => {
     write_file("labels.csv", "star,text\nA,Alpha\nVega,Missing\n")
     inputs = main_host().edit_disk(disk => copy disk.files)
     expect run_command("{show} {options}") == refusal(u8(exit_code), message)

@@ -1,6 +1,6 @@
 // Worked examples of --max-shift, which run the real main on a simulated machine.
-import server/scenarios { CommandResult, read_file, run_command }
-import ./main
+import server/scenarios { CommandResult, read_file, run_command, write_file }
+import ./commands { with_stars }
 
 const fit = "stars.csv --date 2027-03-01 --separation 60 --bands 2 --out sky"
 
@@ -29,15 +29,6 @@ const short_chain = """
   D,50,40,0,0,40
   E,60,40,0,0,30
   """
-
-fn with_stars(stars: Str, scene: fn()) {
-  files: [(Str, [u8])] = [
-    ("stars.csv", stars),
-    ("labels.csv", "star,text\nC,Faint one\n"),
-    ("lines.csv", "from,to,figure\nA,C,Arrow\n"),
-  ]
-  scenarios.run(main.main, autostart: false, files: files, scene)
-}
 
 fn expect_chains(rows: Str) {
   expect read_file("sky/chains.csv") == "id,stars,points,arcseconds\n{rows}"
@@ -108,6 +99,8 @@ test "a label or a line splits a chain that would carry it too far" with scenari
 
     """
   with_stars(short_chain, () => {
+    write_file("labels.csv", "star,text\nC,Faint one\n")
+    write_file("lines.csv", "from,to,figure\nA,C,Arrow\n")
     expect run_command("{fit} --labels labels.csv --lines lines.csv --limit 3 --max-shift 90")
       == CommandResult { stdout: summary }
     expect_chains("A,3,2,90.0\n")
@@ -167,6 +160,7 @@ test "a chain is split across a pole, on the show's date" with scenarios {
 
 test "a split that leaves a tile too many pinned points is refused" with scenarios {
   with_stars(short_chain, () => {
+    write_file("lines.csv", "from,to,figure\nA,C,Arrow\n")
     result = run_command("{fit} --lines lines.csv --limit 1 --max-shift 648000")
     expect result.exit_code == 1 and result.stdout.is_empty()
     expect result.stderr.contains("limit") and read_file("sky/chains.csv") is none

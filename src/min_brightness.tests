@@ -1,6 +1,6 @@
 // Worked examples of --min-brightness, which run the real main on a simulated machine.
 import server/scenarios { CommandResult, read_file, run_command, write_file }
-import ./main
+import ./commands { lines_of, rows_of, with_stars }
 
 const fit = "stars.csv --date 2027-03-01 --separation 60 --bands 2 --out sky"
 const overlays = "--labels labels.csv --lines lines.csv"
@@ -23,23 +23,9 @@ const figure = """
   C,140,20,0,0,20
   """
 
-fn with_stars(stars: Str, scene: fn()) {
-  files: [(Str, [u8])] = [
-    ("stars.csv", stars),
-    ("labels.csv", "star,text\nA,Alpha\n"),
-    ("lines.csv", "from,to,figure\nA,B,Arrow\n"),
-  ]
-  scenarios.run(main.main, autostart: false, files: files, scene)
-}
-
-fn rows_of(name: Str) -> List<Text> {
-  text = read_file("sky/{name}") else panic("{name} wasn't written")
-  text.lines()[1..].map(line => "{line}")
-}
-
 // A tile's points, pinned points, depth, brightest in glow and glow, from the report's table.
 fn reported(tile: Int) -> Text {
-  rows = rows_of("report.txt").map(line => line.words().map(word => "{word}"))
+  rows = lines_of("sky/report.txt").map(line => line.words().map(word => "{word}"))
   row = rows.first_where(words => words.first() == "{tile}") else panic("the tile has no row")
   row.last_items(5).join(" ")
 }
@@ -56,8 +42,8 @@ test "points below the cutoff are glow like any other, and one that's on it is d
     """
   with_stars(scattered, () => {
     expect run_command("{fit} --limit 5 --min-brightness 50") == CommandResult { stdout: summary }
-    expect rows_of("tiles.csv")[2..4] == ["2,240,360,-90,0,,0,30", "3,0,120,0,90,1,2,49"]
-    expect rows_of("sources.csv") == ["A,3,1", "B,3,2", "C,3,", "D,4,3", "E,4,", "F,2,"]
+    expect rows_of("sky/tiles.csv")[2..4] == ["2,240,360,-90,0,,0,30", "3,0,120,0,90,1,2,49"]
+    expect rows_of("sky/sources.csv") == ["A,3,1", "B,3,2", "C,3,", "D,4,3", "E,4,", "F,2,"]
     expect reported(2) == "0 0 - 30 30" and reported(3) == "2 0 50 49 49"
   })
 }
@@ -145,6 +131,8 @@ test "labels and lines are written as usual" with scenarios {
 
     """
   with_stars(figure, () => {
+    write_file("labels.csv", "star,text\nA,Alpha\n")
+    write_file("lines.csv", "from,to,figure\nA,B,Arrow\n")
     expect run_command("{fit} {overlays} --limit 5 --min-brightness 50")
       == CommandResult { stdout: summary }
   })
@@ -166,8 +154,8 @@ test "a star that a label or a line uses stays a point below the cutoff" with sc
     write_file("lines.csv", "from,to\nA,C\n")
     expect run_command("{fit} {overlays} --limit 5 --min-brightness 51")
       == CommandResult { stdout: summary }
-    expect rows_of("sources.csv") == ["dim,0,1", "A,3,2", "B,4,", "C,4,3"]
-    expect rows_of("labels.csv") == ["1,Dim"] and rows_of("lines.csv") == ["2,3"]
+    expect rows_of("sky/sources.csv") == ["dim,0,1", "A,3,2", "B,4,", "C,4,3"]
+    expect rows_of("sky/labels.csv") == ["1,Dim"] and rows_of("sky/lines.csv") == ["2,3"]
     expect reported(0) == "1 1 - - 0" and reported(4) == "1 1 - 50 50"
   })
 }
@@ -201,6 +189,7 @@ test "there's no Depth line if the only point that's drawn is below the cutoff" 
 
     """
   with_stars(stars, () => {
+    write_file("labels.csv", "star,text\nA,Alpha\n")
     expect run_command("{fit} --labels labels.csv --limit 5 --min-brightness 100")
       == CommandResult { stdout: summary }
     expect reported(0) == "1 1 - 1 1"

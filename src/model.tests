@@ -2,8 +2,9 @@
 // The stars are crowded around the poles and the tiles' corners, where mistakes are likeliest.
 import math { pi }
 import random
-import server/scenarios { CommandResult, read_file, run_command }
-import ./main
+import server/scenarios { CommandResult, read_file, run_command, write_file }
+import ./commands { rows_of, text_of, with_stars }
+import ./samples { pick }
 
 // Places are in ten-thousandths of a degree.
 const degree = 10_000
@@ -36,7 +37,6 @@ data Tile { cell: Cell, drawn: List<Point>, faded: List<Point>, over_limit: List
 
 fn degrees(angle: Int) -> F64 { F64(angle) / F64(degree) }
 fn radians(angle: Int) -> F64 { degrees(angle).to_radians() }
-fn pick<T: Copy>(edit rng: random.Rng, choices: [T]) -> T { choices[rng.below(choices.size)] }
 
 fn random_show(edit rng: random.Rng) -> Show {
   epoch_year = rng.between(1950, 2030)
@@ -279,11 +279,6 @@ fn tiles_of(points: [Point], show: Show) -> List<Tile> {
 
 fn light_of(points: [Point]) -> Int { points.sum(point => point.brightness) }
 
-fn rows_of(name: Str) -> List<Text> {
-  text = read_file("sky/{name}") else panic("{name} wasn't written")
-  text.lines()[1..].map(line => "{line}")
-}
-
 // Checks each tile's files, and returns each star's tile and new number, by its id.
 fn check_tiles(tiles: [Tile], bands: Int) -> Map<Int, (Int, Int?)> {
   var fates = Map<Int, (Int, Int?)>(), index_rows = List<Text>(), number = 0
@@ -300,10 +295,10 @@ fn check_tiles(tiles: [Tile], bands: Int) -> Map<Int, (Int, Int?)> {
     }
 
     for star in tile.faded.flat_map(point => point.stars) { fates[star.id] = (index, none) }
-    expect rows_of("tiles/{index}.csv") == rows
+    expect rows_of("sky/tiles/{index}.csv") == rows
   }
 
-  expect rows_of("tiles.csv") == index_rows
+  expect rows_of("sky/tiles.csv") == index_rows
   fates
 }
 
@@ -411,7 +406,7 @@ fn check_chains(chains: [List<Star>], pinned: [Int], show: Show) -> Text? {
     points += pieces
   }
 
-  expect rows_of("chains.csv") == rows
+  expect rows_of("sky/chains.csv") == rows
   "Chains:     {rows.size} split into {points} points"
 }
 
@@ -442,7 +437,7 @@ fn sharing_of(labels: [Int], numbers: [Text]) -> (Int, List<Text>) {
 }
 
 fn check_report(summary: Str, table_rows: [Text], left_out: [(Int, Int)], shared_points: [Text]) {
-  text = read_file("sky/report.txt") else panic("the report wasn't written")
+  text = text_of("sky/report.txt")
   expect text.starts_with(summary)
 
   rows = text.lines().map(line => line.words().list().join(" "))
@@ -478,41 +473,38 @@ fn check_random_sky(
   if has_cutoff { show.min_brightness = random_cutoff(edit rng, points) }
   tiles = tiles_of(points, show)
 
-  scenarios.run(
-    main.main,
-    autostart: false,
-    files: [("in", catalog), ("labels", label_file), ("lines", line_file)],
-    () => {
-      result = run_command("in -o sky --labels labels --lines lines {show.options()}")
-      if tiles.any(tile => tile.pinned_count() > show.limit) {
-        expect result == refusal_of(tiles, show.limit) and read_file("sky/tiles.csv") is none
-        return
-      }
+  with_stars(catalog, () => {
+    write_file("labels.csv", label_file)
+    write_file("lines.csv", line_file)
+    result = run_command("stars.csv -o sky --labels labels.csv --lines lines.csv {show.options()}")
+    if tiles.any(tile => tile.pinned_count() > show.limit) {
+      expect result == refusal_of(tiles, show.limit) and read_file("sky/tiles.csv") is none
+      return
+    }
 
-      expect result.exit_code == 0
-      fates = check_tiles(tiles, show.bands)
-      numbers = stars.map(star => if fates[star.id].1 is some(number) { "{number}" } else { "" })
-      expect rows_of("sources.csv")
-        == stars.map(star => "s{star.id},{fates[star.id].0},{numbers[star.id]}")
-      expect rows_of("labels.csv") == labels.map(id => numbers[id])
+    expect result.exit_code == 0
+    fates = check_tiles(tiles, show.bands)
+    numbers = stars.map(star => if fates[star.id].1 is some(number) { "{number}" } else { "" })
+    expect rows_of("sky/sources.csv")
+      == stars.map(star => "s{star.id},{fates[star.id].0},{numbers[star.id]}")
+    expect rows_of("sky/labels.csv") == labels.map(id => numbers[id])
 
-      kept = lines.filter(((from, to)) => numbers[from] != numbers[to])
-      left_out = lines.filter(line => not kept.has(line))
-      expect rows_of("lines.csv") == kept.map(((from, to)) => "{numbers[from]},{numbers[to]}")
+    kept = lines.filter(((from, to)) => numbers[from] != numbers[to])
+    left_out = lines.filter(line => not kept.has(line))
+    expect rows_of("sky/lines.csv") == kept.map(((from, to)) => "{numbers[from]},{numbers[to]}")
 
-      (sharing, shared_points) = sharing_of(labels, numbers)
-      var summary = totals_of(stars, tiles, show) + [
-        "Labels:     {labels.size} written"
-          + (if sharing > 0 { ", {sharing} sharing a point" } else { "" }),
-        "Lines:      {kept.size} written, {left_out.size} left out since their ends merged",
-      ]
-      if check_chains(chains, pinned, show) is some(line) { summary.insert(1, line) }
-      printed = result.stdout.lines().map(line => "{line}")
-      expect printed.first_items(summary.size) == summary
-      check_widest_merge(tiles, show, printed[summary.size..], result.stderr)
-      check_report(result.stdout, depth_rows(tiles, show), left_out, shared_points)
-    },
-  )
+    (sharing, shared_points) = sharing_of(labels, numbers)
+    var summary = totals_of(stars, tiles, show) + [
+      "Labels:     {labels.size} written"
+        + (if sharing > 0 { ", {sharing} sharing a point" } else { "" }),
+      "Lines:      {kept.size} written, {left_out.size} left out since their ends merged",
+    ]
+    if check_chains(chains, pinned, show) is some(line) { summary.insert(1, line) }
+    printed = result.stdout.lines().map(line => "{line}")
+    expect printed.first_items(summary.size) == summary
+    check_widest_merge(tiles, show, printed[summary.size..], result.stderr)
+    check_report(result.stdout, depth_rows(tiles, show), left_out, shared_points)
+  })
 }
 
 test "the command does what the model does" (seed: u64) with scenarios {

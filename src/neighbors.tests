@@ -1,5 +1,6 @@
 import math { tau }
 import random
+import ./samples { on_a_line }
 
 // Spreads each group's first index along its close pairs, until nothing changes.
 fn plain_groups(places: [Place], reach: Int) -> List<Size> {
@@ -20,7 +21,6 @@ fn plain_groups(places: [Place], reach: Int) -> List<Size> {
   groups
 }
 
-fn on_a_line(xs: [Int]) -> List<Place> { xs.map(x => Place { x, y: 0, z: 0 }) }
 fn rounded(length: F64) -> Int { length.round().to_int() else panic("that's a small number") }
 
 test "a chain is one group, and a gap ends it" {

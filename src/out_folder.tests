@@ -4,17 +4,14 @@ import file_details
 import random
 import unix { Metadata }
 import server/scenarios { CommandResult, main_host, read_file, run_command }
-import ./main
+import ./commands { refusal, with_stars }
+import ./samples { pick }
 
 const options = "--date 2027-03-01 --separation 60 --limit 5 --bands 1 --out shows/sky"
 const stars = "id,ra,dec,pm_ra,pm_dec,brightness\na,10,20,,,5\n"
 
 // The command's own user and group are both 0.
 const dome_group = 50
-
-fn with_tool(scene: fn()) {
-  scenarios.run(main.main, autostart: false, files: [("stars.csv", stars)], scene)
-}
 
 fn make_folder(path: Path, mode: Int, group: Int = 0, user: Int = 0) {
   main_host().run_function(() => {
@@ -34,27 +31,22 @@ fn group_and_mode(path: Path) -> Text {
   "{found.group} {found.mode.to_radix(8)}"
 }
 
-fn refusal(reason: Str) -> CommandResult {
+fn cant_replace(reason: Str) -> CommandResult {
   advice = "Choose a new folder, which may be inside this one"
-  CommandResult {
-    exit_code: 2,
-    stderr: "starfit: shows/sky {reason}, so the sky can't replace it. {advice}\n",
-  }
+  refusal(2, "shows/sky {reason}, so the sky can't replace it. {advice}")
 }
 
 fn set_umask(mask: Int) {
   main_host().edit_disk(disk => { disk.default_umask = mask })
 }
 
-fn pick(edit rng: random.Rng, choices: [Int]) -> Int { choices[rng.below(choices.size)] }
-
 test "the dome isn't shut out of its folder" with scenarios {
-  with_tool(() => {
+  with_stars(stars, () => {
     make_folder("shows", 0o755)
     make_folder("shows/sky", 0o2770, dome_group)
     result = run_command("stars.csv {options}")
     expect group_and_mode("shows/sky") == "50 2770"
-    expect result == refusal("would have its group changed from 50 to 0")
+    expect result == cant_replace("would have its group changed from 50 to 0")
     expect read_file("shows/sky/tiles.csv") is none
   })
 }
@@ -65,11 +57,11 @@ test "a refusal says what's wrong with the folder" with scenarios {
     (0o755, 1000, false, "belongs to another user"),
     (0o755, 0, true, "is a mount point"),
   )
-  with_tool(() => {
+  with_stars(stars, () => {
     make_folder("shows", 0o755)
     make_folder("shows/sky", mode, user: user)
     if is_mounted { main_host().edit_disk(disk => disk.mount("shows/sky")) }
-    expect run_command("stars.csv {options}") == refusal(reason)
+    expect run_command("stars.csv {options}") == cant_replace(reason)
   })
 }
 
@@ -83,7 +75,7 @@ test "any empty folder keeps its owner, group and mode, or is refused before any
     | rng.below(0o100)
   (group, user) = (pick(edit rng, groups), pick(edit rng, [0, 0, 0, 1000]))
   umask = pick(edit rng, [0, 0o002, 0o022, 0o077, rng.below(0o100)])
-  with_tool(() => {
+  with_stars(stars, () => {
     make_folder("shows", parent_mode, parent_group)
     make_folder("shows/sky", mode, group, user)
     set_umask(umask)
@@ -104,7 +96,7 @@ test "any empty folder keeps its owner, group and mode, or is refused before any
 test "a folder as mkdir makes it is accepted, and keeps its group and mode" with scenarios {
   parent_group = each(0, dome_group)
   (made_under, run_under) = (each(0o002, 0o022, 0o077), each(0o002, 0o022, 0o077))
-  with_tool(() => {
+  with_stars(stars, () => {
     make_folder("shows", 0o755, parent_group)
     set_umask(made_under)
     main_host().run_function(() => file_details.make_folder("shows/sky", 0o777))
@@ -116,7 +108,7 @@ test "a folder as mkdir makes it is accepted, and keeps its group and mode" with
 }
 
 test "after a kill, a power cut or a failing disk, the folder is whole or empty" with scenarios {
-  with_tool(() => {
+  with_stars(stars, () => {
     make_folder("shows", 0o755)
     make_folder("shows/sky", 0o770)
     scenarios.check_all_or_nothing("stars.csv {options}")
@@ -124,7 +116,7 @@ test "after a kill, a power cut or a failing disk, the folder is whole or empty"
 }
 
 test "the folder has its mode at every moment of a run" with scenarios {
-  with_tool(() => {
+  with_stars(stars, () => {
     make_folder("shows", 0o755)
     make_folder("shows/sky", 0o770)
     scenarios.set_disk_fault(:slow(10ms))

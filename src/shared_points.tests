@@ -1,6 +1,6 @@
 // Worked examples of labels that share a point, which run the real main on a simulated machine.
 import server/scenarios { CommandResult, read_file, run_command, write_file }
-import ./main
+import ./commands { text_of, with_stars }
 
 const fit = "stars.csv --date 2027-03-01 --separation 60 --limit 5 --bands 2 --out sky"
 const overlays = "--labels labels.csv --lines lines.csv"
@@ -14,15 +14,6 @@ const stars = """
   D,250,20,0,0,40
   E,250,20.005,0,0,5
   """
-
-fn with_overlays(labels: Str, lines: Str, scene: fn()) {
-  files: [(Str, [u8])] = [("stars.csv", stars), ("labels.csv", labels), ("lines.csv", lines)]
-  scenarios.run(main.main, autostart: false, files: files, scene)
-}
-
-fn report() -> Text {
-  read_file("sky/report.txt") else panic("the report wasn't written")
-}
 
 test "labels that share a point are counted and listed, and are all still written" with scenarios {
   labels = """
@@ -45,32 +36,40 @@ test "labels that share a point are counted and listed, and are all still writte
     Merges:     the widest is 36.0 arcseconds, from B to A
 
     """
-  with_overlays(labels, "from,to,figure\nC,D,Arrow\n", () => {
+  with_stars(stars, () => {
+    write_file("labels.csv", labels)
+    write_file("lines.csv", "from,to,figure\nC,D,Arrow\n")
     expect run_command("{fit} {overlays}") == CommandResult { stdout: summary }
-    expect report().ends_with("0\n\nLabels that share a point\nstar 1: B, A\n")
+    expect text_of("sky/report.txt").ends_with("0\n\nLabels that share a point\nstar 1: B, A\n")
     expect read_file("sky/labels.csv")
       == "star,text\n1,Companion\n2,Gamma\n1,Alpha\n2,Gamma again\n3,Epsilon\n1,Alpha again\n"
   })
 }
 
 test "shared points come last in the report, by rising star number" with scenarios {
-  with_overlays("star\nD\nA\nE\nB\n", "from,to\nA,B\n", () => {
+  with_stars(stars, () => {
+    write_file("labels.csv", "star\nD\nA\nE\nB\n")
+    write_file("lines.csv", "from,to\nA,B\n")
     expect run_command("{fit} {overlays}").stdout.contains("4 written, 4 sharing a point\n")
-    expect report().ends_with("A to B\n\nLabels that share a point\nstar 1: A, B\nstar 3: D, E\n")
+    expect text_of("sky/report.txt")
+      .ends_with("A to B\n\nLabels that share a point\nstar 1: A, B\nstar 3: D, E\n")
   })
 }
 
 test "several labels of one star don't make a point shared, and nor do lines" with scenarios {
-  with_overlays("star\nB\nB\nD\n", "from,to\nA,E\nB,D\n", () => {
+  with_stars(stars, () => {
+    write_file("labels.csv", "star\nB\nB\nD\n")
+    write_file("lines.csv", "from,to\nA,E\nB,D\n")
     expect run_command("{fit} {overlays}").stdout.contains("Labels:     3 written\n")
-    expect not report().contains("shar")
+    expect not text_of("sky/report.txt").contains("shar")
   })
 }
 
 test "an id can't add a line to the list, and a large count has commas" with scenarios {
-  with_overlays("star\nA\n" + "\"B\nstar 2: C\"\n".repeat(1000), "from,to\n", () => {
-    write_file("stars.csv", stars.replace("B,", "\"B\nstar 2: C\","))
+  with_stars(stars.replace("B,", "\"B\nstar 2: C\","), () => {
+    write_file("labels.csv", "star\nA\n" + "\"B\nstar 2: C\"\n".repeat(1000))
+    write_file("lines.csv", "from,to\n")
     expect run_command("{fit} {overlays}").stdout.contains("1,001 written, 1,001 sharing a point\n")
-    expect report().ends_with("\nstar 1: A, B\u{fffd}star 2: C\n")
+    expect text_of("sky/report.txt").ends_with("\nstar 1: A, B\u{fffd}star 2: C\n")
   })
 }
