@@ -4,10 +4,12 @@ import server/scenarios {
   write_file,
 }
 import ./commands { lines_of, refusal, rows_of, text_of, with_stars }
+import ./samples { row_of_stars }
+
+const header = "id,ra,dec,pm_ra,pm_dec,brightness\n"
 
 // After ten years, `fast` has crossed into the next tile, and is 18 arcseconds from `bright`.
-const stars = """
-  id,ra,dec,pm_ra,pm_dec,brightness
+const stars = header + """
   faint,20,30,,,1
   bright,10,0.005,,,100
   fast,10,-0.1,0,36000,20
@@ -167,9 +169,7 @@ test "a line break in a label is passed on as it was written" with scenarios {
 }
 
 test "an id can't control the terminal, in the summary, a warning or a mistake" with scenarios {
-  with_stars(stars, () => {
-    chain = List.filled_by(13, i => "\u{1b}[2J{i},10,{F64(i) * 0.005},,,{i}")
-    write_file("stars.csv", stars.lines()[0] + "\n" + chain.join("\n"))
+  with_stars(row_of_stars(13, id: i => "\u{1b}[2J{i}", brightness: i => i), () => {
     write_file("labels.csv", "star\n\u{1b}[2J\n")
     warned = run_command("{fit} --limit 2 -o sky")
     refused = run_command("{fit} --limit 2 -o other --labels labels.csv")
@@ -183,8 +183,7 @@ test "an id can't control the terminal, in the summary, a warning or a mistake" 
 // summary, the warning and the list of lines that were left out. Returns those three texts.
 fn texts_for_ids(prefix: Str, folder: Str) -> List<Text> {
   ids = List.filled_by(13, i => "\"" + prefix.replace("\"", "\"\"") + "{i}\"")
-  chain = List.filled_by(13, i => "{ids[i]},10,{F64(i) * 0.005},,,{i}")
-  write_file("stars.csv", stars.lines()[0] + "\n" + chain.join("\n"))
+  write_file("stars.csv", row_of_stars(13, id: i => ids[i], brightness: i => i))
   write_file("lines.csv", "from,to\n{ids[0]},{ids[1]}\n")
   result = run_command("{fit} --limit 2 -o {folder} --lines lines.csv")
   [result.stdout, result.stderr, text_of("{folder}/report.txt")]
@@ -281,46 +280,17 @@ test "the summary's worst depth doesn't hide a tile that lost its brightest poin
 
 test "a catalog with no stars is refused, and nothing is written" with scenarios {
   ending = each("", "\n", "\r\n\r\n")
-  with_stars(stars.lines()[0] + ending, () => {
+  with_stars(header.trim_end() + ending, () => {
     expect run_command("{fit} --limit 2 -o sky") == refusal(2, "stars.csv: there are no stars")
     expect not main_host().edit_disk(disk => disk.is_folder("sky"))
   })
 }
 
 test "one star with no light is enough, and labels and lines may have no rows" with scenarios {
-  with_stars(stars.lines()[0] + "\ndark,10,20,,,0", () => {
+  with_stars(header + "dark,10,20,,,0", () => {
     write_file("empty.csv", "star,from,to\n")
     expect run_command("{fit} --limit 2 -o sky --labels empty.csv --lines empty.csv").exit_code == 0
     expect rows_of("sky/tiles/3.csv") == ["1,10,20,0"]
-  })
-}
-
-test "a chain that carries light more than ten separations gets a warning" with scenarios {
-  links = each(11, 12)
-  with_stars(stars, () => {
-    // The stars are 18 arcseconds apart, and the last is the brightest.
-    chain = List.filled_by(links + 1, i => "s{i},10,{F64(i) * 0.005},,,{i}")
-    write_file("stars.csv", stars.lines()[0] + "\n" + chain.join("\n"))
-    result = run_command("{fit} --limit 2 -o sky")
-    expect result.exit_code == 0
-    expect result.stdout.contains("widest is {18 * links}.0 arcseconds, from s0 to s{links}")
-    expect result.stderr.starts_with("starfit: warning: a chain of close stars") == (links == 12)
-    expect result.stderr.contains("--max-shift") == (links == 12)
-
-    allowed = run_command("{fit} --limit 2 -o allowed --max-shift 216")
-    expect allowed.stdout.contains("widest is {18 * links}.0 arcseconds")
-    expect allowed.exit_code == 0 and allowed.stderr.is_empty()
-  })
-}
-
-test "chains.csv has ids as they were given, and only the summary has commas" with scenarios {
-  with_stars(stars, () => {
-    chain = List.filled_by(2001, i => "\"s, {i}\",10,{F64(i) * 0.005},,,1")
-    write_file("stars.csv", stars.lines()[0] + "\n" + chain.join("\n"))
-    result = run_command("{fit} --limit 2 -o sky --max-shift 20")
-    expect result.stdout.lines()[1] == "Chains:     1 split into 1,001 points"
-    expect lines_of("sky/chains.csv")
-      == ["id,stars,points,arcseconds", "\"s, 0\",2001,1001,36000.0"]
   })
 }
 
@@ -364,7 +334,6 @@ test "a folder that can't be saved is reported" with scenarios {
 
 // These are worked examples of whole runs, with the options that a team would start from.
 const show = "stars.csv --date 2027-03-01 --separation 60 --limit 5 --bands 2"
-const header = "id,ra,dec,pm_ra,pm_dec,brightness\n"
 const two_stars = header + "A,10,20,0,0,100\nC,130,20,0,0,70\n"
 
 test "a catalog as a spreadsheet exports it is fitted" with scenarios {

@@ -1,6 +1,7 @@
-// Worked examples of --max-shift, which run the real main on a simulated machine.
+// Worked examples of long chains and --max-shift, which run the real main on a simulated machine.
 import server/scenarios { CommandResult, read_file, run_command, write_file }
 import ./commands { with_stars }
+import ./samples { row_of_stars }
 
 const fit = "stars.csv --date 2027-03-01 --separation 60 --bands 2 --out sky"
 
@@ -172,5 +173,31 @@ test "a max shift below the separation is refused" with scenarios {
     result = run_command("{fit} --limit 3 --max-shift 59.9")
     expect result.exit_code == 2 and result.stdout.is_empty()
     expect result.stderr.contains("--max-shift") and read_file("sky/chains.csv") is none
+  })
+}
+
+// With this separation, each star in a `row_of_stars` is only close to its neighbors.
+const fit_row = "stars.csv --date 2026-01-01 --epoch 2016 --separation 20 --bands 2 --limit 2"
+
+test "a chain that carries light more than ten separations gets a warning" with scenarios {
+  links = each(11, 12)
+  with_stars(row_of_stars(links + 1, id: i => "s{i}", brightness: i => i), () => {
+    result = run_command("{fit_row} -o sky")
+    expect result.exit_code == 0
+    expect result.stdout.contains("widest is {18 * links}.0 arcseconds, from s0 to s{links}")
+    expect result.stderr.starts_with("starfit: warning: a chain of close stars") == (links == 12)
+    expect result.stderr.contains("--max-shift") == (links == 12)
+
+    allowed = run_command("{fit_row} -o allowed --max-shift 216")
+    expect allowed.stdout.contains("widest is {18 * links}.0 arcseconds")
+    expect allowed.exit_code == 0 and allowed.stderr.is_empty()
+  })
+}
+
+test "chains.csv has ids as they were given, and only the summary has commas" with scenarios {
+  with_stars(row_of_stars(2001, id: i => "\"s, {i}\"", brightness: _ => 1), () => {
+    result = run_command("{fit_row} -o sky --max-shift 20")
+    expect result.stdout.lines()[1] == "Chains:     1 split into 1,001 points"
+    expect_chains("\"s, 0\",2001,1001,36000.0\n")
   })
 }
