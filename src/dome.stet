@@ -16,6 +16,9 @@ pub type Dome {
   claim every id, point in @merged.points { point.id == id }
   claim every id in @merged.point_of { id < @merged.points.size }
 
+  // The tiles' depths can only be compared since they share one cutoff.
+  claim every tile in @tiles { tile.min_brightness == @min_brightness }
+
   // A tile only draws points from its own part of the sky, and draws none of them twice.
   claim every index, tile in @tiles { draws_its_own(index, tile, @merged.points, @grid) }
 
@@ -72,11 +75,11 @@ pub fn build(
     }
   }
 
-  // The report judges the tiles by the cutoff that they were fitted to. If it says that one had too
-  // many points, that tile is full, and otherwise it has lost nothing that made the cut.
+  // If the report says that a tile had too many points, that tile is full, and otherwise it has
+  // lost nothing that made the cut.
   claim if succeeds {
     result.min_brightness == min_brightness and every tile in result.tiles {
-      if tile.had_too_many(min_brightness) {
+      if tile.had_too_many() {
         tile.points.size == limit and any lost in tile.faded { lost.brightness >= min_brightness }
       } else {
         every lost in tile.faded { lost.brightness < min_brightness }

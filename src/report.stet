@@ -9,7 +9,7 @@ import ./numbering { Numbers }
 import ./overlays { Ends, Overlay, SharedPoint }
 import ./sky
 import ./space { Separation }
-import ./tiles { Tile }
+import ./tiles
 
 // Only a long chain of close pairs can carry a star's light this many separations.
 const wide_merge_separations = 10.0
@@ -132,7 +132,7 @@ fn light_totals(source: Catalog, dome: Dome) -> Text {
 }
 
 fn tile_counts(dome: Dome) -> Text {
-  overflowed = dome.tiles.count(tile => tile.had_too_many(dome.min_brightness))
+  overflowed = dome.tiles.count(tile => tile.had_too_many())
   "{dome.tiles.size.with_commas()}, of which {overflowed.with_commas()} had too many points"
 }
 
@@ -149,11 +149,11 @@ fn line_counts(lines: Overlay, left_out: [Ends]) -> Text {
 
 // Returns none if no tile has a depth, and none lost it by having too many points.
 fn depth_range(dome: Dome) -> Text? {
-  deepest = dome.tiles.filter_map(tile => tile.depth(dome.min_brightness)).min()
+  deepest = dome.tiles.filter_map(tile => tile.depth()).min()
   best = if deepest is some(depth) { depth.with_commas() } else { "none" }
   if worst_depth(dome) is some(worst) { return "{best} at best, {worst.with_commas()} at worst" }
 
-  crowded = dome.tiles.count(tile => is_crowded_out(tile, dome.min_brightness))
+  crowded = dome.tiles.count(tile => tile.is_crowded_out())
   if crowded == 0 { return none }
 
   reason = "pinned points crowd out the brightest in {crowded.with_noun("tile", "tiles")}"
@@ -169,12 +169,8 @@ fn worst_depth(dome: Dome) -> Brightness? {
     }
   }
 
-  if dome.tiles.any(tile => is_crowded_out(tile, dome.min_brightness)) { return none }
-  dome.tiles.filter_map(tile => tile.depth(dome.min_brightness)).max()
-}
-
-fn is_crowded_out(tile: Tile, min_brightness: Brightness) -> Bool {
-  tile.had_too_many(min_brightness) and tile.depth(min_brightness) is none
+  if dome.tiles.any(tile => tile.is_crowded_out()) { return none }
+  dome.tiles.filter_map(tile => tile.depth()).max()
 }
 
 fn depth_table(dome: Dome) -> Text {
@@ -190,7 +186,7 @@ fn depth_table(dome: Dome) -> Text {
       span(bounds.dec_from, bounds.dec_to),
       tile.points.size.with_commas(),
       tiles.pinned_count(tile.points).with_commas(),
-      brightness_or_dash(tile.depth(dome.min_brightness)),
+      brightness_or_dash(tile.depth()),
       brightness_or_dash(tile.brightest_faded()),
       tile.glow().with_commas(),
     ])

@@ -5,7 +5,12 @@ import ./merging { Brightness, Point }
 pub type Limit = Int where it >= 1
 
 // Both lists have the brightest first. The dome draws `points`, and `faded` makes up the glow.
-pub data Tile { points: List<Point>, faded: List<Point> }
+// `min_brightness` is the cutoff that the tile was fitted to.
+pub type Tile {
+  pub readonly points: List<Point>,
+  pub readonly faded: List<Point>,
+  pub readonly min_brightness: Brightness,
+}
 
 pub fn Tile.glow(self) -> Brightness {
   // The claims about the whole sky's light count the faded points, and this ties the glow to them.
@@ -25,16 +30,14 @@ pub fn Tile.brightest_faded(self) -> Brightness? {
 }
 
 // Whether the limit turned a point into glow that the cutoff would have kept.
-pub fn Tile.had_too_many(self, min_brightness: Brightness) -> Bool {
-  @faded.any(lost => lost.brightness >= min_brightness)
-}
+pub fn Tile.had_too_many(self) -> Bool { @faded.any(lost => lost.brightness >= @min_brightness) }
 
 // How faint the tile goes: its faintest point that makes the cut, and that nothing in the glow
 // outshines. A pinned point that's fainter still doesn't count, since it would make the tile seem
 // deeper than it is.
-pub fn Tile.depth(self, min_brightness: Brightness) -> Brightness? {
+pub fn Tile.depth(self) -> Brightness? {
   claim if result is some(depth) {
-    depth >= min_brightness
+    depth >= @min_brightness
       and @points.any(point => point.brightness == depth)
       and @faded.all(lost => lost.brightness <= depth)
   }
@@ -43,13 +46,16 @@ pub fn Tile.depth(self, min_brightness: Brightness) -> Brightness? {
   // brighter one.
   claim every point in @points {
     (result is some(depth) and depth <= point.brightness)
-      or point.brightness < min_brightness
+      or point.brightness < @min_brightness
       or @faded.any(lost => lost.brightness > point.brightness)
   }
 
-  least = max(min_brightness, @brightest_faded() else 0)
+  least = max(@min_brightness, @brightest_faded() else 0)
   @points.map(point => point.brightness).filter(light => light >= least).min()
 }
+
+// Whether pinned points took the places of all those that could have set a depth.
+pub fn Tile.is_crowded_out(self) -> Bool { @had_too_many() and @depth() is none }
 
 pub fn pinned_count(points: [Point]) -> Size { points.count(point => point.is_pinned) }
 
@@ -83,12 +89,13 @@ pub fn fit(take candidates: List<Point>, limit: Limit, min_brightness: Brightnes
     }
   }
 
-  Tile { points, faded }
+  Tile { points, faded, min_brightness }
 }
 
-// Whether the tile keeps to its limit and the cutoff, and gave up only what it had to.
+// Whether the tile has this cutoff, keeps to it and to the limit, and gave up only what it had to.
 pub spec fn Tile.is_fitted(self, limit: Int, min_brightness: Int) -> Bool {
-  @points.size <= limit
+  @min_brightness == min_brightness
+    and @points.size <= limit
     and every kept in @points { kept.is_pinned or kept.brightness >= min_brightness }
     and every lost in @faded { lost.brightness < min_brightness or @points.size == limit }
     and every lost in @faded { not lost.is_pinned }

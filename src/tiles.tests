@@ -64,16 +64,16 @@ test "a pinned point stays below the cutoff, and still takes up a place" {
 }
 
 test "a tile's depth leaves out pinned points that are fainter than the glow's brightest" {
-  expect tile_of([1, 30, 20, 4], [], 9).depth(0) == 1
-  expect tile_of([1, 30, 20, 4], [], 2).depth(0) == 20
-  expect tile_of([1, 30, 20, 4], [2], 2).depth(0) == 20
-  expect tile_of([1, 30, 20, 4], [0], 2).depth(0) == 30
-  expect tile_of([5, 5, 5], [], 2).depth(0) == 5
-  expect tile_of([1, 30], [0], 1).depth(0) is none
-  expect tile_of([], [], 1).depth(0) is none
+  expect tile_of([1, 30, 20, 4], [], 9).depth() == 1
+  expect tile_of([1, 30, 20, 4], [], 2).depth() == 20
+  expect tile_of([1, 30, 20, 4], [2], 2).depth() == 20
+  expect tile_of([1, 30, 20, 4], [0], 2).depth() == 30
+  expect tile_of([5, 5, 5], [], 2).depth() == 5
+  expect tile_of([1, 30], [0], 1).depth() is none
+  expect tile_of([], [], 1).depth() is none
 }
 
 test "a tile's depth leaves out pinned points that are below the cutoff" {
-  expect tile_of([19, 30, 20], [0, 2], 9, min_brightness: 20).depth(20) == 20
-  expect tile_of([19, 1], [0], 9, min_brightness: 20).depth(20) is none
+  expect tile_of([19, 30, 20], [0, 2], 9, min_brightness: 20).depth() == 20
+  expect tile_of([19, 1], [0], 9, min_brightness: 20).depth() is none
 }
