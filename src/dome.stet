@@ -1,15 +1,24 @@
 // The whole sky as the dome will show it: merged, shared out among the tiles, and fitted to them.
 import ./chains { Chain, Outcome }
-import ./grid { Grid }
+import ./grid { BandCount, Grid }
 import ./merging { Brightness, Merged, Point, Star }
-import ./space { Reach }
+import ./space { Separation }
 import ./tiles { Limit, Tile }
 
+// The team's choices that shape the sky. README.md describes the option behind each.
+pub data Settings {
+  bands: BandCount,
+  separation: Separation,
+  max_shift: Separation?,
+  limit: Limit,
+  min_brightness: Brightness,
+}
+
 pub type Dome {
+  pub readonly settings: Settings,
   pub readonly grid: Grid,
   pub readonly merged: Merged,
   pub readonly split_chains: List<Chain>?,
-  pub readonly min_brightness: Brightness,
   pub readonly tiles: List<Tile>,
 }
   claim @tiles.size == @grid.tiles.size
@@ -17,7 +26,7 @@ pub type Dome {
   claim every id in @merged.point_of { id < @merged.points.size }
 
   // The tiles' depths can only be compared since they share one cutoff.
-  claim every tile in @tiles { tile.min_brightness == @min_brightness }
+  claim every tile in @tiles { tile.min_brightness == @settings.min_brightness }
 
   // A tile only draws points from its own part of the sky, and draws none of them twice.
   claim every index, tile in @tiles { draws_its_own(index, tile, @merged.points, @grid) }
@@ -27,16 +36,16 @@ pub data Overfull { tiles: List<Need> }
 pub data Need { tile: Size, points: Size }
 
 // The brightness of all the stars together has to fit in an Int.
-pub fn build(
-  stars: [Star],
-  grid: Grid,
-  reach: Reach,
-  limit: Limit,
-  max_shift: Reach? = none,
-  min_brightness: Brightness = 0,
-) -> Dome {
+pub fn build(stars: [Star], settings: Settings) -> Dome {
+  spec limit = settings.limit
+  spec min_brightness = settings.min_brightness
+  spec reach = space.reach_of(settings.separation)
+  spec max_shift = settings.max_shift.map(shift => space.reach_of(shift))
+  claim if succeeds { identical(result.settings, settings) }
+
   // A sky is only refused if it can't be shown, and then the tiles at fault are named.
-  claim if chains.merge(stars, reach, max_shift) returns Outcome { merged: sky, .. } {
+  claim if Grid(settings.bands) returns grid
+      and chains.merge(stars, reach, max_shift) returns Outcome { merged: sky, .. } {
     if has_room(sky.points, grid, limit) {
       succeeds and result.merged == sky and result.grid == grid
     } else {
@@ -67,18 +76,21 @@ pub fn build(
 
   // Each tile has just the points in its part of the sky, and keeps to the limit and the cutoff.
   claim if succeeds {
-    result.tiles.size == grid.tiles.size and every index, tile in result.tiles {
+    result.tiles.size == result.grid.tiles.size and every index, tile in result.tiles {
       tile.is_fitted(limit, min_brightness)
         and tiles.are_brightest_first(tile.points)
-        and is_permutation(tile.points + tile.faded, points_in(index, result.merged.points, grid))
-        and every point in tile.points { grid.tiles[index].covers(point.position) }
+        and is_permutation(
+          tile.points + tile.faded,
+          points_in(index, result.merged.points, result.grid),
+        )
+        and every point in tile.points { result.grid.tiles[index].covers(point.position) }
     }
   }
 
   // If the report says that a tile had too many points, that tile is full, and otherwise it has
   // lost nothing that made the cut.
   claim if succeeds {
-    result.min_brightness == min_brightness and every tile in result.tiles {
+    every tile in result.tiles {
       if tile.had_too_many() {
         tile.points.size == limit and any lost in tile.faded { lost.brightness >= min_brightness }
       } else {
@@ -91,18 +103,23 @@ pub fn build(
   claim if succeeds {
     every index, star in stars {
       if star.is_pinned {
-        is_drawn(result.merged.points[result.merged.point_of[index]], result.tiles, grid)
+        result.draws(result.merged.points[result.merged.point_of[index]])
       }
     }
   }
 
-  Outcome { merged, split_chains } = chains.merge(stars, reach, max_shift)
-  fitted = fit_all(merged.points, grid, limit, min_brightness)
+  grid = Grid(settings.bands)
+  Outcome { merged, split_chains } = chains.merge(
+    stars,
+    space.reach_of(settings.separation),
+    settings.max_shift.map(shift => space.reach_of(shift)),
+  )
+  fitted = fit_all(merged.points, grid, settings.limit, settings.min_brightness)
   prove every index, tile in fitted { draws_its_own(index, tile, merged.points, grid) } by {
     share_is_its_own(index, tile, merged.points, grid)
   }
 
-  Dome { grid, merged, split_chains, min_brightness, tiles: fitted }
+  Dome { settings, grid, merged, split_chains, tiles: fitted }
 }
 
 fn fit_all(points: [Point], grid: Grid, limit: Limit, min_brightness: Brightness) -> List<Tile> {

@@ -9,7 +9,8 @@ fn star(ra: Int, dec: Int, brightness: Int, is_pinned: Bool = false) -> Star {
 // Returns what each of six tiles shows: its points' brightnesses, and its glow. The tiles' edges
 // are at the equator, and at right ascensions of 0, 120 and 240.
 fn shown(stars: [Star], limit: Limit, min_brightness: Brightness = 0) -> List<Text> {
-  dome = build(stars, Grid(2), space.reach_of(36.0), limit, min_brightness: min_brightness)
+  settings = Settings { bands: 2, separation: 36.0, max_shift: none, limit, min_brightness }
+  dome = build(stars, settings)
   dome.tiles.map(tile => "{tile.points.map(point => point.brightness)}+{tile.glow()}")
 }
 

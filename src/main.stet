@@ -6,8 +6,8 @@ import io
 import system
 import time
 import ./catalog { Epoch }
-import ./dome { Overfull }
-import ./grid { BandCount, Grid }
+import ./dome { Overfull, Settings }
+import ./grid { BandCount }
 import ./merging { Brightness }
 import ./numbering { Numbers }
 import ./out_folder { Refusal }
@@ -60,32 +60,42 @@ Options is cli.Cli {
   epoch as "--epoch YEAR"
 }
 
+fn Options.settings(self) -> Settings {
+  Settings {
+    bands: @bands,
+    separation: @separation,
+    max_shift: @max_shift,
+    limit: @limit,
+    min_brightness: @min_brightness,
+  }
+}
+
 fn run(options: Options) {
   // The sky is built from all the catalog's stars, as the options say, and only what's used is
   // pinned.
-  claim before dome.build(stars, grid, reach, limit, max_shift, min_brightness) {
-    limit == options.limit
-      and min_brightness == options.min_brightness
-      and reach == space.reach_of(options.separation)
-      and max_shift == options.max_shift.map(shift => space.reach_of(shift))
-      and any Grid.new(bands) returned cut { bands == options.bands and grid == cut }
-      and any catalog.read(_, date, epoch) returned listed {
+  claim before dome.build(stars, settings) {
+    settings.bands == options.bands
+      and identical(settings.separation, options.separation)
+      and identical(settings.max_shift, options.max_shift)
+      and settings.limit == options.limit
+      and settings.min_brightness == options.min_brightness
+      and any catalog.read(date: date, epoch: epoch) returned listed {
         date == options.date
           and identical(epoch, options.epoch)
-          and any read_overlays(_, ids) returned used {
+          and any read_overlays(ids: ids) returned used {
             identical(ids, listed.ids) and overlays.are_pinned_for(used, listed.stars, stars)
           }
       }
   }
 
   claim before output.save(dome: saved, ids: ids, overlays: written) {
-    any dome.build(_, _, _, _, _, _) returned whole { identical(saved, whole) }
-      and any read_overlays(_, _) returned used { written == used }
-      and any catalog.read(_, _, _) returned listed { identical(ids, listed.ids) }
+    any dome.build returned whole { identical(saved, whole) }
+      and any read_overlays returned used { written == used }
+      and any catalog.read returned listed { identical(ids, listed.ids) }
   }
 
   // However the catalog came to be empty, the dome doesn't get a sky that's made of nothing.
-  claim before dome.build(stars, _, _, _, _, _) { not stars.is_empty() }
+  claim before dome.build(stars: stars) { not stars.is_empty() }
 
   claim succeeds == (output.save returned _)
 
@@ -96,18 +106,11 @@ fn run(options: Options) {
   drawn_over = read_overlays(options, source.ids)
   overlays.pin(edit source.stars, drawn_over)
 
-  reach = space.reach_of(options.separation)
-  max_shift = options.max_shift.map(shift => space.reach_of(shift))
-  built = dome.build(
-    source.stars,
-    Grid(options.bands),
-    reach,
-    options.limit,
-    max_shift,
-    options.min_brightness,
-  )
+  built = dome.build(source.stars, options.settings())
+  prove every overlay in drawn_over { overlay.is_drawn_in(built) }
+
   numbers = Numbers(built)
-  findings = Report(source, built, numbers, drawn_over, options.separation, options.max_shift)
+  findings = Report(source, built, numbers, drawn_over)
 
   // The folder may have been made or changed during the work.
   folder = out_folder.approve(options.out)

@@ -3,12 +3,11 @@ import printf
 import unicode
 import ./catalog { Catalog }
 import ./chains { Chain }
-import ./dome { Dome }
+import ./dome { Dome, Settings }
 import ./merging { Brightness }
 import ./numbering { Numbers }
 import ./overlays { Ends, Overlay, SharedPoint }
 import ./sky
-import ./space { Separation }
 import ./tiles
 
 // Only a long chain of close pairs can carry a star's light this many separations.
@@ -22,14 +21,7 @@ data MergeEffects { widest: Shift?, left_out: List<Ends>, shared_points: List<Sh
 // How far a star's light was carried, to the star that its point stands on.
 data Shift { from: Size, to: Size, arcseconds: F64 }
 
-pub fn Report.new(
-  source: Catalog,
-  dome: Dome,
-  numbers: Numbers,
-  overlays: [Overlay],
-  separation: Separation,
-  max_shift: Separation?,
-) -> Report {
+pub fn Report.new(source: Catalog, dome: Dome, numbers: Numbers, overlays: [Overlay]) -> Report {
   effects = MergeEffects {
     widest: widest_merge(source, dome),
     left_out: overlays.flat_map(overlay => overlay.collapsed_lines(dome.merged)),
@@ -38,7 +30,7 @@ pub fn Report.new(
 
   Report {
     summary: summary(source, dome, overlays, effects),
-    warning: wide_merge_warning(source, effects.widest, separation, max_shift),
+    warning: wide_merge_warning(source, effects.widest, dome.settings),
     details: depth_table(dome)
       + left_out_list(source, effects.left_out)
       + shared_point_list(source, numbers, effects.shared_points),
@@ -69,18 +61,13 @@ fn shown_id(source: Catalog, star: Size) -> Text {
   printf.replace_control_chars(source.ids.key_at(star))
 }
 
-fn wide_merge_warning(
-  source: Catalog,
-  widest: Shift?,
-  separation: Separation,
-  max_shift: Separation?,
-) -> Text? {
+fn wide_merge_warning(source: Catalog, widest: Shift?, settings: Settings) -> Text? {
   // A team that gives a max shift has chosen how far light may be carried.
-  if max_shift is not none { return none }
+  if settings.max_shift is not none { return none }
 
   // The second term is for rounding, which would otherwise count when the separation is 0.
   shift = try widest
-  if shift.arcseconds <= wide_merge_separations * separation + 1e-6 { return none }
+  if shift.arcseconds <= wide_merge_separations * settings.separation + 1e-6 { return none }
 
   "a chain of close stars carried light {shift.distance()}. The sky around {shown_id(source, shift.to)} may be too crowded for this separation. Use --max-shift to split such chains"
 }
