@@ -1,8 +1,8 @@
 // Reads the source catalog, and moves each star to the show's date as it's read.
 import time
-import ./merging { Brightness, Star }
 import ./sheets { Sheet }
 import ./sky { Listing }
+import ./starlight { Brightness, Star }
 
 // A full turn of the sky each year, in milliarcseconds. The fastest real star moves about 10,400.
 const max_motion = 1_296_000_000

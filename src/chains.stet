@@ -2,9 +2,10 @@
 part proofs/chains
 
 import ./leaders
-import ./merging { Merged, Star }
+import ./merging { Merged }
 import ./sky { Position }
 import ./space { Place, Reach, are_close }
+import ./starlight { Star, rank }
 
 // A chain that was split. `arcseconds` is the distance from its brightest star to its farthest.
 pub data Chain { brightest_star: Size, stars: Size, points: Size, arcseconds: F64 }
@@ -118,7 +119,7 @@ fn loose_stars(stars: [Star], whole: Merged, is_wide: [Bool]) -> List<Size> {
     if is_wide[chain] { loose.push(index) }
   }
 
-  loose.sort_by(index => merging.rank(stars[index].brightness, stars[index].position))
+  loose.sort_by(index => rank(stars[index].brightness, stars[index].position))
   loose
 }
 

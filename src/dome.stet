@@ -1,8 +1,9 @@
 // The whole sky as the dome will show it: merged, shared out among the tiles, and fitted to them.
 import ./chains { Chain, Outcome }
 import ./grid { BandCount, Grid }
-import ./merging { Brightness, Merged, Point, Star }
+import ./merging { Merged, Point }
 import ./space { Separation }
+import ./starlight { Brightness, Star }
 import ./tiles { Limit, Tile }
 
 // The team's choices that shape the sky. README.md describes the option behind each.

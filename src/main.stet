@@ -8,7 +8,6 @@ import time
 import ./catalog { Epoch }
 import ./dome { Overfull, Settings }
 import ./grid { BandCount }
-import ./merging { Brightness }
 import ./numbering { Numbers }
 import ./out_folder { Refusal }
 import ./output
@@ -16,6 +15,7 @@ import ./overlays { Overlay }
 import ./report { Report }
 import ./sheets { BadInput }
 import ./space { Separation }
+import ./starlight { Brightness }
 import ./tiles { Limit }
 
 // Files are only written as one new folder, which never replaces one that holds anything.

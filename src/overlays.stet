@@ -1,9 +1,10 @@
 // Labels and constellation lines. Both are sheets in which some columns name stars. The other
 // columns, such as a label's text or a line's color, belong to the dome, and are passed on.
 import ./dome { Dome }
-import ./merging { Merged, Point, Star }
+import ./merging { Merged, Point }
 import ./numbering { Numbers, leads_to }
 import ./sheets { Sheet }
+import ./starlight { Star }
 
 pub table Kind | file_name: Str {
   labels       | "labels.csv"

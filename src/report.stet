@@ -4,10 +4,10 @@ import unicode
 import ./catalog { Catalog }
 import ./chains { Chain }
 import ./dome { Dome, Settings }
-import ./merging { Brightness }
 import ./numbering { Numbers }
 import ./overlays { Ends, Overlay, SharedPoint }
 import ./sky
+import ./starlight { Brightness }
 import ./tiles
 
 // Only a long chain of close pairs can carry a star's light this many separations.

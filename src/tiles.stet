@@ -1,5 +1,6 @@
 // Decides which of a tile's points stay, and which become glow.
-import ./merging { Brightness, Point }
+import ./merging { Point }
+import ./starlight { Brightness, rank }
 
 // The most points that one tile may hold.
 pub type Limit = Int where it >= 1
@@ -70,7 +71,7 @@ pub fn fit(take candidates: List<Point>, limit: Limit, min_brightness: Brightnes
     if point.is_pinned { result.points.has(point) }
   }
 
-  candidates.sort_by(point => merging.rank(point.brightness, point.position))
+  candidates.sort_by(point => rank(point.brightness, point.position))
   var points = List<Point>(), faded = List<Point>(), room = limit - pinned_count(candidates)
   for at, point in candidates {
     invariant is_permutation(points + faded, candidates[..at])
