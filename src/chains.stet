@@ -1,8 +1,10 @@
-// Splits the chains of close stars that would carry light, a label or a line too far.
+// Stars that are linked by close pairs are a chain. This joins each chain into one point, and
+// splits those that would carry light, a label or a line too far.
 part proofs/chains
 
 import ./leaders
-import ./merging { Merged }
+import ./neighbors
+import ./points { Merged, are_members, gather, have_their_light, have_their_pins, holds_each_star }
 import ./sky { Position }
 import ./space { Place, Reach, are_close }
 import ./starlight { Star, rank }
@@ -10,36 +12,21 @@ import ./starlight { Star, rank }
 // A chain that was split. `arcseconds` is the distance from its brightest star to its farthest.
 pub data Chain { brightest_star: Size, stars: Size, points: Size, arcseconds: F64 }
 
-// `split_chains` has the one with the most stars first. It's none if there was no max shift.
-pub data Outcome { merged: Merged, split_chains: List<Chain>? }
+// Makes one point of each chain. The brightness of all the stars together has to fit in an Int.
+pub fn join(stars: [Star], reach: Reach) -> Merged {
+  claim result.point_of.size == stars.size
+  claim are_members(stars, result.points, result.point_of)
+  claim have_their_light(stars, result.points, result.point_of)
+  claim have_their_pins(stars, result.points, result.point_of)
+  claim result.points.sum(point => point.brightness) == stars.sum(star => star.brightness)
+  claim close_pairs_merge(stars, result.point_of, reach)
+  claim unlinked_stars_stay_apart(stars, result.point_of, reach)
 
-// Merges the stars. With no max shift, each chain is one point, however long it is.
-pub fn merge(stars: [Star], reach: Reach, max_shift: Reach?) -> Outcome {
-  claim holds_each_star(result.merged, stars)
-  claim merging.unlinked_stars_stay_apart(stars, result.merged.point_of, reach)
-  claim max_shift is not none or merging.close_pairs_merge(stars, result.merged.point_of, reach)
-  claim (result.split_chains is none) == (max_shift is none)
-  claim if merging.merge(stars, reach) returns whole {
-    if max_shift is some(shift) {
-      is_split_from(whole, result.merged, stars, reach, shift)
-    } else {
-      result.merged == whole
-    }
-  }
-
-  // Whatever the rule for splitting says, these are the harms that it mustn't do.
-  claim points_are_apart(result.merged, reach)
-  claim if max_shift is some(shift) { nothing_strays(result.merged, stars, reach, shift) }
-
-  whole = merging.merge(stars, reach)
-  shift = max_shift else return Outcome { merged: whole, split_chains: none }
-  merged = split(stars, whole, reach, shift)
-  split_chains = list_split(stars, whole, merged)
-  Outcome { merged, split_chains }
+  gather(stars, neighbors.find_groups(stars.map(star => Place.of(star.position)), reach))
 }
 
 // `whole` has one point for each chain.
-fn split(stars: [Star], whole: Merged, reach: Reach, max_shift: Reach) -> Merged {
+pub fn split(stars: [Star], whole: Merged, reach: Reach, max_shift: Reach) -> Merged {
   proved require are_chains(whole, stars, reach)
   claim holds_each_star(result, stars)
   claim is_split_from(whole, result, stars, reach, max_shift)
@@ -48,7 +35,7 @@ fn split(stars: [Star], whole: Merged, reach: Reach, max_shift: Reach) -> Merged
 
   is_wide = find_wide(stars, whole, reach, max_shift)
   leader_of = choose_leaders(stars, whole, is_wide, reach)
-  merged = merging.gather(stars, groups_of(leader_of))
+  merged = gather(stars, groups_of(leader_of))
   proof points_stand_on_leaders(stars, leader_of, merged)
   proof leaders_make_a_split(stars, whole, is_wide, leader_of, merged, reach, max_shift)
   merged
@@ -176,7 +163,7 @@ fn groups_of(leader_of: [Size]) -> List<Size> {
 }
 
 // Lists the chains in `whole` that are more than one point in `merged`.
-fn list_split(stars: [Star], whole: Merged, merged: Merged) -> List<Chain> {
+pub fn list_split(stars: [Star], whole: Merged, merged: Merged) -> List<Chain> {
   var chains = whole.points.map(point => Chain {
     brightest_star: point.brightest_star,
     stars: 0,
@@ -203,13 +190,37 @@ spec fn is_near(a: Position, b: Position, reach: Int) -> Bool {
   are_close(Place.of(a), Place.of(b), reach)
 }
 
-// Whether each star is in one point, which has just its stars' light and pins.
-pub spec fn holds_each_star(merged: Merged, stars: [Star]) -> Bool {
-  merged.point_of.size == stars.size
-    and merging.are_members(stars, merged.points, merged.point_of)
-    and merging.have_their_light(stars, merged.points, merged.point_of)
-    and merging.have_their_pins(stars, merged.points, merged.point_of)
-    and merged.points.sum(point => point.brightness) == stars.sum(star => star.brightness)
+pub spec fn close_pairs_merge(stars: [Star], point_of: [Size], reach: Int) -> Bool {
+  point_of.size == stars.size and every i, a in stars {
+    every j, b in stars {
+      if are_close(Place.of(a.position), Place.of(b.position), reach) { point_of[i] == point_of[j] }
+    }
+  }
+}
+
+// Two stars are linked by a chain of close pairs unless some island holds just one of them. So this
+// says that stars only share a point if such a chain links them.
+pub spec fn unlinked_stars_stay_apart(stars: [Star], point_of: [Size], reach: Int) -> Bool {
+  every island: Set<Size> {
+    if is_island(island, stars, reach) {
+      every i, a in point_of {
+        every j, b in point_of {
+          if island.has(i) and not island.has(j) { a != b }
+        }
+      }
+    }
+  }
+}
+
+// Whether no star in the set is close to one outside it. The set holds indexes.
+pub spec fn is_island(island: Set<Size>, stars: [Star], reach: Int) -> Bool {
+  every i, a in stars {
+    every j, b in stars {
+      if are_close(Place.of(a.position), Place.of(b.position), reach) {
+        island.has(i) == island.has(j)
+      }
+    }
+  }
 }
 
 pub spec fn points_are_apart(merged: Merged, reach: Int) -> Bool {
@@ -242,7 +253,7 @@ spec fn strays(star: Star, to: Position, reach: Int, max_shift: Int) -> Bool {
 // Whether no point spans two chains, and a chain is still one point unless it must be split. In one
 // that must, each star goes to the point with the brightest star within its reach. Since the points
 // are also apart, and stand on their brightest stars, only one way of splitting fits.
-spec fn is_split_from(
+pub spec fn is_split_from(
   whole: Merged,
   merged: Merged,
   stars: [Star],

@@ -1,3 +1,4 @@
+import ./merging
 import ./sky { Position }
 
 // The star is this many steps north of the equator. A step is 3.6 arcseconds.
@@ -7,7 +8,7 @@ fn star(steps: Int, brightness: Int, is_pinned: Bool = false) -> Star {
 
 // Returns the star that each star's point stands on, with a separation of ten steps.
 fn leaders_of(stars: [Star], max_shift: F64) -> List<Size> {
-  merged = merge(stars, space.reach_of(36.0), space.reach_of(max_shift)).merged
+  merged = merging.merge(stars, space.reach_of(36.0), space.reach_of(max_shift)).merged
   merged.point_of.map(id => merged.points[id].brightest_star)
 }
 

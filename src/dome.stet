@@ -1,7 +1,8 @@
 // The whole sky as the dome will show it: merged, shared out among the tiles, and fitted to them.
-import ./chains { Chain, Outcome }
+import ./chains { Chain }
 import ./grid { BandCount, Grid }
-import ./merging { Merged, Point }
+import ./merging { Outcome }
+import ./points { Merged, Point, are_members, have_their_light, have_their_pins }
 import ./space { Separation }
 import ./starlight { Brightness, Star }
 import ./tiles { Limit, Tile }
@@ -46,7 +47,7 @@ pub fn build(stars: [Star], settings: Settings) -> Dome {
 
   // A sky is only refused if it can't be shown, and then the tiles at fault are named.
   claim if Grid(settings.bands) returns grid
-      and chains.merge(stars, reach, max_shift) returns Outcome { merged: sky, .. } {
+      and merging.merge(stars, reach, max_shift) returns Outcome { merged: sky, .. } {
     if has_room(sky.points, grid, limit) {
       succeeds and result.merged == sky and result.grid == grid
     } else {
@@ -60,14 +61,14 @@ pub fn build(stars: [Star], settings: Settings) -> Dome {
   }
 
   claim if succeeds {
-    merging.have_their_light(stars, result.merged.points, result.merged.point_of)
-      and merging.have_their_pins(stars, result.merged.points, result.merged.point_of)
-      and merging.are_members(stars, result.merged.points, result.merged.point_of)
+    have_their_light(stars, result.merged.points, result.merged.point_of)
+      and have_their_pins(stars, result.merged.points, result.merged.point_of)
+      and are_members(stars, result.merged.points, result.merged.point_of)
   }
 
   claim if succeeds {
-    (max_shift is not none or merging.close_pairs_merge(stars, result.merged.point_of, reach))
-      and merging.unlinked_stars_stay_apart(stars, result.merged.point_of, reach)
+    (max_shift is not none or chains.close_pairs_merge(stars, result.merged.point_of, reach))
+      and chains.unlinked_stars_stay_apart(stars, result.merged.point_of, reach)
   }
 
   claim if succeeds { chains.points_are_apart(result.merged, reach) }
@@ -110,7 +111,7 @@ pub fn build(stars: [Star], settings: Settings) -> Dome {
   }
 
   grid = Grid(settings.bands)
-  Outcome { merged, split_chains } = chains.merge(
+  Outcome { merged, split_chains } = merging.merge(
     stars,
     space.reach_of(settings.separation),
     settings.max_shift.map(shift => space.reach_of(shift)),

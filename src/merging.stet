@@ -1,157 +1,33 @@
 // Merges the stars that the projector can't separate into points.
-import ./neighbors
-import ./sky { Position }
-import ./space { Place, Reach, are_close }
-import ./starlight { Brightness, Star, may_precede }
+import ./chains { Chain }
+import ./points { Merged, holds_each_star }
+import ./space { Reach }
+import ./starlight { Star }
 
-// One or more stars, drawn as one. It stands on its brightest star. A center of light could land
-// close to another point, which would then have to merge too.
-pub data Point {
-  id: Size,
-  brightest_star: Size,
-  position: Position,
-  brightness: Brightness,
-  is_pinned: Bool,
-}
+// `split_chains` has the one with the most stars first. It's none if there was no max shift.
+pub data Outcome { merged: Merged, split_chains: List<Chain>? }
 
-// `point_of` has the id of each star's point, which is an index in `points`.
-pub data Merged { points: List<Point>, point_of: List<Size> }
-
-pub fn Merged.point_for(self, star: Size) -> Point { @points[@point_of[star]] }
-
-// The brightness of all the stars together has to fit in an Int.
-pub fn merge(stars: [Star], reach: Reach) -> Merged {
-  claim result.point_of.size == stars.size
-  claim are_members(stars, result.points, result.point_of)
-  claim have_their_light(stars, result.points, result.point_of)
-  claim have_their_pins(stars, result.points, result.point_of)
-  claim result.points.sum(point => point.brightness) == stars.sum(star => star.brightness)
-  claim close_pairs_merge(stars, result.point_of, reach)
-  claim unlinked_stars_stay_apart(stars, result.point_of, reach)
-
-  gather(stars, neighbors.find_groups(stars.map(star => Place.of(star.position)), reach))
-}
-
-// Makes a point of each group. `groups` has, for each star, the index of the first in its group.
-pub fn gather(stars: [Star], groups: [Size]) -> Merged {
-  proved require groups.size == stars.size
-  proved require every i, first in groups { first <= i and groups[first] == first }
-  claim result.point_of.size == stars.size
-  claim are_members(stars, result.points, result.point_of)
-  claim have_their_light(stars, result.points, result.point_of)
-  claim have_their_pins(stars, result.points, result.point_of)
-  claim result.points.sum(point => point.brightness) == stars.sum(star => star.brightness)
-  claim every i, a in result.point_of {
-    every j, b in result.point_of { (a == b) == (groups[i] == groups[j]) }
-  }
-
-  var points = List<Point>(), point_of = List<Size>()
-  for index, star in stars {
-    invariant point_of.size == index
-    invariant points.sum(point => point.brightness) == stars[..index].sum(each => each.brightness)
-
-    // The points so far match the groups, one to one.
-    invariant every done in 0..index { point_of[done] == point_of[groups[done]] }
-    invariant every done in 0..index {
-      groups[points[point_of[done]].brightest_star] == groups[done]
-    }
-
-    if groups[index] == index {
-      id = points.size
-      Star { position, brightness, is_pinned } = star
-      points.push(Point { id, brightest_star: index, position, brightness, is_pinned })
-      point_of.push(id)
+// With no max shift, each chain is one point, however long it is.
+pub fn merge(stars: [Star], reach: Reach, max_shift: Reach?) -> Outcome {
+  claim holds_each_star(result.merged, stars)
+  claim chains.unlinked_stars_stay_apart(stars, result.merged.point_of, reach)
+  claim max_shift is not none or chains.close_pairs_merge(stars, result.merged.point_of, reach)
+  claim (result.split_chains is none) == (max_shift is none)
+  claim if chains.join(stars, reach) returns whole {
+    if max_shift is some(shift) {
+      chains.is_split_from(whole, result.merged, stars, reach, shift)
     } else {
-      id = point_of[groups[index]]
-      points[id] = points[id].with_star(stars, index)
-      point_of.push(id)
+      result.merged == whole
     }
   }
 
-  Merged { points, point_of }
-}
+  // Whatever the rule for splitting says, these are the harms that it mustn't do.
+  claim chains.points_are_apart(result.merged, reach)
+  claim if max_shift is some(shift) { chains.nothing_strays(result.merged, stars, reach, shift) }
 
-fn Point.with_star(self, stars: [Star], index: Size) -> Point {
-  star = stars[index]
-  brightest_star = if star.outshines(stars[@brightest_star]) { index } else { @brightest_star }
-  Point {
-    id: @id,
-    brightest_star,
-    position: stars[brightest_star].position,
-    brightness: @brightness + star.brightness,
-    is_pinned: @is_pinned or star.is_pinned,
-  }
-}
-
-pub spec fn Point.may_lead(self, other: Point) -> Bool {
-  may_precede(@brightness, @position, other.brightness, other.position)
-}
-
-// Whether each star has a point, which is pinned if the star is, and stands on its brightest star.
-pub spec fn are_members(stars: [Star], points: [Point], point_of: [Size]) -> Bool {
-  point_of.size <= stars.size
-    and every id, point in points {
-      point.id == id
-        and point.brightest_star < point_of.size
-        and point_of[point.brightest_star] == id
-        and point.position == stars[point.brightest_star].position
-    }
-    and every index, id in point_of {
-      id < points.size
-        and (points[id].is_pinned or not stars[index].is_pinned)
-        and stars[points[id].brightest_star].may_lead(stars[index])
-    }
-}
-
-// Whether each point is exactly as bright as its stars together.
-pub spec fn have_their_light(stars: [Star], points: [Point], point_of: [Size]) -> Bool {
-  every id, point in points { point.brightness == light_of(id, stars, point_of) }
-}
-
-pub spec fn light_of(id: Int, stars: [Star], point_of: [Size]) -> Int {
-  if point_of.size == 0 or point_of.size > stars.size { return 0 }
-  last = point_of.size - 1
-  light_of(id, stars, point_of[..last])
-    + if point_of[last] == id { stars[last].brightness } else { 0 }
-}
-
-// Whether a point is only pinned if one of its stars is.
-pub spec fn have_their_pins(stars: [Star], points: [Point], point_of: [Size]) -> Bool {
-  point_of.size <= stars.size and every id, point in points {
-    not point.is_pinned
-      or any index in 0..point_of.size { point_of[index] == id and stars[index].is_pinned }
-  }
-}
-
-pub spec fn close_pairs_merge(stars: [Star], point_of: [Size], reach: Int) -> Bool {
-  point_of.size == stars.size and every i, a in stars {
-    every j, b in stars {
-      if are_close(Place.of(a.position), Place.of(b.position), reach) { point_of[i] == point_of[j] }
-    }
-  }
-}
-
-// Two stars are linked by a chain of close pairs unless some island holds just one of them. So this
-// says that stars only share a point if such a chain links them.
-pub spec fn unlinked_stars_stay_apart(stars: [Star], point_of: [Size], reach: Int) -> Bool {
-  every island: Set<Size> {
-    if is_island(island, stars, reach) {
-      every i, a in point_of {
-        every j, b in point_of {
-          if island.has(i) and not island.has(j) { a != b }
-        }
-      }
-    }
-  }
-}
-
-// Whether no star in the set is close to one outside it. The set holds indexes.
-pub spec fn is_island(island: Set<Size>, stars: [Star], reach: Int) -> Bool {
-  every i, a in stars {
-    every j, b in stars {
-      if are_close(Place.of(a.position), Place.of(b.position), reach) {
-        island.has(i) == island.has(j)
-      }
-    }
-  }
+  whole = chains.join(stars, reach)
+  shift = max_shift else return Outcome { merged: whole, split_chains: none }
+  merged = chains.split(stars, whole, reach, shift)
+  split_chains = chains.list_split(stars, whole, merged)
+  Outcome { merged, split_chains }
 }

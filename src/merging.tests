@@ -1,4 +1,4 @@
-import ./sky { full_turn, quarter_turn }
+import ./sky { Position, full_turn, quarter_turn }
 
 // 36 arcseconds, in the units of a Position.
 const step = 100_000
@@ -7,7 +7,7 @@ fn star(ra: Int, dec: Int, brightness: Int, is_pinned: Bool = false) -> Star {
   Star { position: Position { ra, dec }, brightness, is_pinned }
 }
 
-fn merged(stars: [Star]) -> Merged { merge(stars, space.reach_of(36.0)) }
+fn merged(stars: [Star]) -> Merged { merge(stars, space.reach_of(36.0), max_shift: none).merged }
 
 test "a point has all its stars' light, the brightest one's position, and any pin" {
   result = merged([star(0, 0, 1, is_pinned: true), star(9 * step, 0, 4), star(step, 0, 20)])

@@ -1,7 +1,7 @@
 // The new star numbers. They count from 1 through the tiles in order, so each tile has one run of
 // them, with its brightest point first.
 import ./dome { Dome }
-import ./merging { Point }
+import ./points { Point }
 import ./tiles { Tile }
 
 // `by_point` is indexed by a point's id, and has none for a point that became glow.

@@ -1,8 +1,8 @@
 // Labels and constellation lines. Both are sheets in which some columns name stars. The other
 // columns, such as a label's text or a line's color, belong to the dome, and are passed on.
 import ./dome { Dome }
-import ./merging { Merged, Point }
 import ./numbering { Numbers, leads_to }
+import ./points { Merged, Point }
 import ./sheets { Sheet }
 import ./starlight { Star }
 

@@ -1,5 +1,5 @@
 // Decides which of a tile's points stay, and which become glow.
-import ./merging { Point }
+import ./points { Point }
 import ./starlight { Brightness, rank }
 
 // The most points that one tile may hold.

@@ -2,8 +2,8 @@
 part of chains
 
 spec fn are_chains(whole: Merged, stars: [Star], reach: Int) -> Bool {
-  merging.close_pairs_merge(stars, whole.point_of, reach)
-    and merging.are_members(stars, whole.points, whole.point_of)
+  close_pairs_merge(stars, whole.point_of, reach)
+    and are_members(stars, whole.points, whole.point_of)
 }
 
 spec fn are_leaders(leader_of: [Size], stars: [Star]) -> Bool {
@@ -57,7 +57,7 @@ spec fn have_same_groups(point_of: [Size], leader_of: [Size]) -> Bool {
 
 proof fn points_stand_on_leaders(stars: [Star], leader_of: [Size], merged: Merged) {
   require are_leaders(leader_of, stars) and have_same_groups(merged.point_of, leader_of)
-  require merging.are_members(stars, merged.points, merged.point_of)
+  require are_members(stars, merged.points, merged.point_of)
   claim stand_on(merged, leader_of, stars)
 }
 
@@ -77,8 +77,7 @@ proof fn leaders_make_a_split(
 
   require are_leaders(leader_of, stars) and follow_chains(leader_of, stars, whole, is_wide, reach)
   require have_same_groups(merged.point_of, leader_of)
-  require merging.are_members(stars, merged.points, merged.point_of)
-    and stand_on(merged, leader_of, stars)
+  require are_members(stars, merged.points, merged.point_of) and stand_on(merged, leader_of, stars)
   claim is_split_from(whole, merged, stars, reach, max_shift)
   claim points_are_apart(merged, reach)
   claim nothing_strays(merged, stars, reach, max_shift)
