@@ -4,7 +4,7 @@ part proofs/chains
 
 import ./leaders
 import ./neighbors
-import ./points { Merged, are_members, gather, have_their_light, have_their_pins, holds_each_star }
+import ./points { Merged, are_members, gather, holds_each_star }
 import ./sky { Position }
 import ./space { Place, Reach, are_close }
 import ./starlight { Star, rank }
@@ -14,11 +14,7 @@ pub data Chain { brightest_star: Size, stars: Size, points: Size, arcseconds: F6
 
 // Makes one point of each chain. The brightness of all the stars together has to fit in an Int.
 pub fn join(stars: [Star], reach: Reach) -> Merged {
-  claim result.point_of.size == stars.size
-  claim are_members(stars, result.points, result.point_of)
-  claim have_their_light(stars, result.points, result.point_of)
-  claim have_their_pins(stars, result.points, result.point_of)
-  claim result.points.sum(point => point.brightness) == stars.sum(star => star.brightness)
+  claim holds_each_star(result, stars)
   claim close_pairs_merge(stars, result.point_of, reach)
   claim unlinked_stars_stay_apart(stars, result.point_of, reach)
 

@@ -2,7 +2,7 @@
 import ./chains { Chain }
 import ./grid { BandCount, Grid }
 import ./merging { Outcome }
-import ./points { Merged, Point, are_members, have_their_light, have_their_pins }
+import ./points { Merged, Point, holds_each_star }
 import ./space { Separation }
 import ./starlight { Brightness, Star }
 import ./tiles { Limit, Tile }
@@ -60,12 +60,7 @@ pub fn build(stars: [Star], settings: Settings) -> Dome {
     result.tiles.sum(tile => light_in(tile)) == stars.sum(star => star.brightness)
   }
 
-  claim if succeeds {
-    have_their_light(stars, result.merged.points, result.merged.point_of)
-      and have_their_pins(stars, result.merged.points, result.merged.point_of)
-      and are_members(stars, result.merged.points, result.merged.point_of)
-  }
-
+  claim if succeeds { holds_each_star(result.merged, stars) }
   claim if succeeds {
     (max_shift is not none or chains.close_pairs_merge(stars, result.merged.point_of, reach))
       and chains.unlinked_stars_stay_apart(stars, result.merged.point_of, reach)

@@ -21,11 +21,7 @@ pub fn Merged.point_for(self, star: Size) -> Point { @points[@point_of[star]] }
 pub fn gather(stars: [Star], groups: [Size]) -> Merged {
   proved require groups.size == stars.size
   proved require every i, first in groups { first <= i and groups[first] == first }
-  claim result.point_of.size == stars.size
-  claim are_members(stars, result.points, result.point_of)
-  claim have_their_light(stars, result.points, result.point_of)
-  claim have_their_pins(stars, result.points, result.point_of)
-  claim result.points.sum(point => point.brightness) == stars.sum(star => star.brightness)
+  claim holds_each_star(result, stars)
   claim every i, a in result.point_of {
     every j, b in result.point_of { (a == b) == (groups[i] == groups[j]) }
   }
@@ -98,11 +94,11 @@ pub spec fn are_members(stars: [Star], points: [Point], point_of: [Size]) -> Boo
 }
 
 // Whether each point is exactly as bright as its stars together.
-pub spec fn have_their_light(stars: [Star], points: [Point], point_of: [Size]) -> Bool {
+spec fn have_their_light(stars: [Star], points: [Point], point_of: [Size]) -> Bool {
   every id, point in points { point.brightness == light_of(id, stars, point_of) }
 }
 
-pub spec fn light_of(id: Int, stars: [Star], point_of: [Size]) -> Int {
+spec fn light_of(id: Int, stars: [Star], point_of: [Size]) -> Int {
   if point_of.size == 0 or point_of.size > stars.size { return 0 }
   last = point_of.size - 1
   light_of(id, stars, point_of[..last])
@@ -110,7 +106,7 @@ pub spec fn light_of(id: Int, stars: [Star], point_of: [Size]) -> Int {
 }
 
 // Whether a point is only pinned if one of its stars is.
-pub spec fn have_their_pins(stars: [Star], points: [Point], point_of: [Size]) -> Bool {
+spec fn have_their_pins(stars: [Star], points: [Point], point_of: [Size]) -> Bool {
   point_of.size <= stars.size and every id, point in points {
     not point.is_pinned
       or any index in 0..point_of.size { point_of[index] == id and stars[index].is_pinned }
