@@ -12,15 +12,16 @@ None.
    that close, even across a tile's edge or at a pole. A close pair is only parted in a chain that
    `--max-shift` splits.
 5. Only the faintest points become glow. One that's fainter than `--min-brightness`, which is 0 by
-   default, always does, unless a label or a line uses it. Any other only does when its tile is full.
+   default, always does, unless a label or a line uses it. Any other only does when its tile is
+   full.
 6. Each point is where its brightest star is on the show's date, in the tile that covers that place.
 7. With `--max-shift`, no star's light is merged into a point that's farther away than that, and no
    label or line end moves farther than the separation.
 8. Without `--epoch`, each star moves from the year that its own row gives.
 9. If the summary's worst depth is a number, no point in any glow is brighter than it.
 10. The dome never gets half a sky, and a run harms nothing that's already there: it overwrites no
-    file, and never changes an existing `--out` folder's group or mode. README.md gives the limits on
-    keeping those two.
+    file, and never changes an existing `--out` folder's group or mode. README.md gives the limits
+    on keeping those two.
 
 ## Other rules
 
@@ -28,14 +29,15 @@ None.
 - The first mistake in an input stops the run, and no row is ever skipped. That includes a repeated
   id, an id that the catalog lacks, a row of over 1 MiB, and a total brightness of 2^63 or more.
 - Spaces around ids, numbers and column names are ignored. Ids are otherwise compared exactly.
-- A blank motion counts as none. A motion of more than a full turn a year is refused as a mistake.
+- If just one of a star's two motions is blank, it counts as 0. A motion of more than a full turn a
+  year is refused as a mistake.
 - Without `--epoch`, a `ref_epoch` that the option wouldn't accept is refused, even for a star with
   no motion. So is a second column of that name.
 - An option that's given twice is refused. Several files of labels or lines have to be joined first.
 
 ### Moving and merging
 - A star moves in a straight line across the line of sight, to midnight UTC at the start of the
-  show's date. The coordinates stay in the catalog's frame, with no precession.
+  show's date.
 - Positions are rounded to a ten-millionth of a degree before stars are merged or put in tiles. So a
   pair that's within half a milliarcsecond of the separation or the max shift may fall on either
   side of it. That figure doesn't hold very near 180°, where distances are less exact: stars at
@@ -47,7 +49,6 @@ None.
 ### Writing
 - Tiles are numbered from 0, eastward in each band, from the south pole up. A tile includes its
   `from` edges and not its `to` edges, except for the north pole. Empty tiles are written too.
-- Star numbers change when the inputs or options do.
 - A line from a star to itself is left out and listed, like one whose ends merged. Labels or lines
   that merging makes the same are all written.
 - With `--max-shift`, the Chains line and chains.csv are there even if no chain was split. Chains
@@ -58,8 +59,8 @@ None.
 
 ### Reporting
 - The report shows a dash for a tile with no depth. If such a tile had too many points, the summary
-  counts it, and gives the worst depth as none. If no tile had too many and none has a depth, there's
-  no Depth line.
+  counts it, and gives the worst depth as none. If no tile had too many and none has a depth,
+  there's no Depth line.
 - The warning about a wide merge comes when light is carried more than ten times the separation.
   It suggests `--max-shift`, and never comes with that option.
 - In the summary, the warning and report.txt, a control character in an id is shown as U+FFFD.
