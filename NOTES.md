@@ -19,9 +19,8 @@ None.
    label or line end moves farther than the separation.
 8. Without `--epoch`, each star moves from the year that its own row gives.
 9. If the summary's worst depth is a number, no point in any glow is brighter than it.
-10. The dome never gets half a sky, and a run harms nothing that's already there: it overwrites no
-    file, and never changes an existing `--out` folder's group or mode. README.md gives the limits
-    on keeping those two.
+10. The dome never gets half a sky, no existing file is overwritten, and an existing `--out` folder
+    keeps its group and mode. README.md gives the limits on keeping those two.
 
 ## Other rules
 
