@@ -107,6 +107,8 @@ fn run(options: Options) {
   overlays.pin(edit source.stars, drawn_over)
 
   built = dome.build(source.stars, options.settings())
+
+  // The stars that the overlays name were pinned, so each has a number to be rewritten to.
   prove every overlay in drawn_over { overlay.is_drawn_in(built) }
 
   numbers = Numbers(built)
